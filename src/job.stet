@@ -1,0 +1,79 @@
+// A print job: the sheets of one booklet, and how many sets of it to make.
+
+// The C controller keeps each of a job's numbers in an int.
+pub type Count = Int where 1 <= it <= 2_147_483_647
+
+// Tab stock is precut, and comes in banks whose positions run from 1 to the number of cuts.
+pub type Stock = plain | cover | tab(Count)
+
+// What a booklet is made of. A body is a run of pages that starts on a new sheet.
+pub type Part = cover | divider | body(Count)
+
+// One sheet of the booklet as it should come out. Pages are numbered from 1 through the whole
+// booklet, including its covers and dividers.
+pub data Leaf { stock: Stock, front: Count, back: Count? }
+
+pub type TooManyPages {}
+
+pub fn Leaf.is_divider(self) -> Bool { @stock is :tab(_) }
+
+pub spec fn page_numbers(leaves: [Leaf]) -> [Int] {
+  last = leaves.last() else return []
+  before = page_numbers(leaves[..leaves.size - 1])
+  if last.back is some(back) { before + [last.front, back] } else { before + [last.front] }
+}
+
+pub type Job {
+  pub readonly sets: Count,
+  pub readonly cuts: Count,
+  pub readonly leaves: List<Leaf> = [],
+  pub readonly pages: Size = 0,
+  pub readonly dividers: Size = 0,
+}
+  // The booklet has each page once, in order.
+  claim page_numbers(@leaves) == range_list(1, @pages + 1)
+  // Its dividers take the tab positions in turn, starting from the first.
+  claim every at, leaf in @leaves {
+    if leaf.stock is :tab(cut) {
+      cut == @leaves[..at].count(each => each.is_divider()) % @cuts + 1
+    }
+  }
+  claim @dividers == @leaves.count(leaf => leaf.is_divider())
+
+pub fn Job.new(parts: [Part], sets: Count, cuts: Count) -> Job {
+  var job = Job { sets, cuts }
+  pages = parts.sum(part => part.pages())
+  if pages > 0 and Count.of(pages) is none { fail TooManyPages {} }
+
+  for part in parts {
+    for _ in 0..part.pages() / 2 { job.add_leaf(part, is_two_sided: true) }
+    if part.pages() % 2 == 1 { job.add_leaf(part, is_two_sided: false) }
+  }
+
+  job
+}
+
+fn Part.pages(self) -> Int {
+  match self {
+    :cover => 2
+    :divider => 1
+    :body(pages) => pages
+  }
+}
+
+fn Job.add_leaf(edit self, part: Part, is_two_sided: Bool) {
+  stock: Stock = match part {
+    :cover => :cover
+    :divider => :tab(@dividers % @cuts + 1)
+    :body(_) => :plain
+  }
+
+  @leaves.push(Leaf {
+    stock,
+    front: @pages + 1,
+    back: if is_two_sided { @pages + 2 } else { none },
+  })
+
+  @pages += if is_two_sided { 2 } else { 1 }
+  if part is :divider { @dividers += 1 }
+}
