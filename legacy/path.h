@@ -1,0 +1,73 @@
+/*
+ * path.h -- paper path and sheet tracking for a two-engine printer with a finisher.
+ *
+ *   feeder - aligner - front - inverter - back - exit - bridge -+- collator - stapler - stack
+ *                                                               +- purge tray
+ *
+ * Each station up to the bridge holds one sheet, and every sheet moves on by one at each tick.
+ */
+#ifndef PATH_H
+#define PATH_H
+
+enum {
+    AT_FEEDER, AT_ALIGNER, AT_FRONT, AT_INVERTER, AT_BACK, AT_EXIT, AT_BRIDGE,
+    AT_COLLATOR, AT_STAPLER
+};
+#define NSTATIONS (AT_BRIDGE + 1)
+
+enum { TRAY_PLAIN, TRAY_COVER, TRAY_TAB, NTRAYS };
+
+/* The sheets of a job are numbered from 0, through all its sets. This one goes to the purge tray. */
+#define PURGE (-1LL)
+
+/* One sheet of the booklet, as the job asks for it. Page 0 is a blank side. */
+struct leaf {
+    int tray;
+    int front, back;
+};
+
+struct image {
+    int set, page; /* both 0 until the side is printed */
+};
+
+struct sheet {
+    int present;
+    long long serial;
+    int tray;
+    int cut; /* the tab's position, from 1, if this is tab stock */
+    struct image front, back;
+    int creased;
+};
+
+struct pile {
+    struct sheet *sheets;
+    long long count, room;
+};
+
+struct path {
+    struct leaf *leaves;
+    int nleaves, nsets, ncuts;
+    int last_divider; /* its index in leaves, or -1 */
+    int spare_tabs;   /* what each set leaves of its last bank */
+
+    long long tick;
+    long long next_serial;
+    int tabs_to_skip; /* purged just before the next divider, or else when the job ends */
+
+    struct sheet station[NSTATIONS];
+    struct pile collator, stapler;
+    long long stapled_at;  /* the tick at which the stapler will be done */
+    struct pile delivered; /* the set that reached the stack in the latest tick, if one did */
+    long long sets_stacked;
+
+    long long pulled[NTRAYS], wasted[NTRAYS];
+};
+
+/* Takes over leaves, which must come from malloc. */
+void path_open(struct path *p, struct leaf *leaves, int nleaves, int nsets, int ncuts);
+void path_close(struct path *p);
+
+int path_busy(const struct path *p);
+void path_step(struct path *p);
+
+#endif

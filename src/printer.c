@@ -1,0 +1,92 @@
+// The C side of printer.stet, which only converts values to and from the controller's.
+// files: legacy
+// cc: -Ilegacy legacy/path.c
+#include <stdlib.h>
+#include "path.h"
+#include "stet.h"
+
+struct Printer {
+  struct path path;
+};
+
+static int tray_of(Stock stock) {
+  switch (stock.kind) {
+    case Stock_plain: return TRAY_PLAIN;
+    case Stock_cover: return TRAY_COVER;
+    case Stock_tab: return TRAY_TAB;
+  }
+  abort();
+}
+
+static Stock stock_of(const struct sheet *sheet) {
+  switch (sheet->tray) {
+    case TRAY_PLAIN: return (Stock){.kind = Stock_plain};
+    case TRAY_COVER: return (Stock){.kind = Stock_cover};
+    case TRAY_TAB: return (Stock){.kind = Stock_tab, .tab = sheet->cut};
+  }
+  abort();
+}
+
+static ImageOrNone image_of(struct image side) {
+  return (ImageOrNone){.is_some = side.page != 0, .value = {.set = side.set, .page = side.page}};
+}
+
+static Paper paper_of(const struct sheet *sheet) {
+  return (Paper){
+    .stock = stock_of(sheet),
+    .front = image_of(sheet->front),
+    .back = image_of(sheet->back),
+    .is_creased = sheet->creased,
+  };
+}
+
+static SheetCounts counts_of(const long long by_tray[NTRAYS]) {
+  return (SheetCounts){
+    .plain = by_tray[TRAY_PLAIN],
+    .covers = by_tray[TRAY_COVER],
+    .tabs = by_tray[TRAY_TAB],
+  };
+}
+
+static Event delivery_of(const struct pile *set) {
+  Event event = {.kind = Event_delivered};
+  for (long long i = 0; i < set->count; i++) stet_push(&event.delivered, paper_of(&set->sheets[i]));
+  return event;
+}
+
+static Printer *printer_Printer_open(LeafList leaves, int64_t sets, int64_t cuts) {
+  Printer *self = calloc(1, sizeof *self);
+  struct leaf *booklet = calloc(leaves.size, sizeof *booklet);
+  if (!self || !booklet) abort();
+
+  for (size_t i = 0; i < leaves.size; i++) {
+    Leaf leaf = leaves.data[i];
+    booklet[i].tray = tray_of(leaf.stock);
+    booklet[i].front = leaf.front;
+    booklet[i].back = leaf.back.is_some ? leaf.back.value : 0;
+  }
+  path_open(&self->path, booklet, leaves.size, sets, cuts);
+  return self;
+}
+
+static void printer_free_Printer(Printer *self) {
+  path_close(&self->path);
+  free(self);
+}
+
+static Event printer_Printer_run(Printer *self) {
+  struct path *path = &self->path;
+  while (path_busy(path)) {
+    path_step(path);
+    if (path->delivered.count > 0) return delivery_of(&path->delivered);
+  }
+  return (Event){.kind = Event_finished};
+}
+
+static Meters printer_Printer_meters(Printer *self) {
+  return (Meters){
+    .ticks = self->path.tick,
+    .pulled = counts_of(self->path.pulled),
+    .wasted = counts_of(self->path.wasted),
+  };
+}
