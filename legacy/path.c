@@ -25,6 +25,12 @@ static void pile_move(struct pile *from, struct pile *to)
     *from = empty;
 }
 
+static void pile_waste(struct path *p, struct pile *pile)
+{
+    while (pile->count > 0)
+        p->wasted[pile->sheets[--pile->count].tray]++;
+}
+
 void path_open(struct path *p, struct leaf *leaves, int nleaves, int nsets, int ncuts)
 {
     int i, dividers = 0;
@@ -100,7 +106,7 @@ static void print_side(struct path *p, int engine)
     struct image *side = engine == AT_FRONT ? &s->front : &s->back;
     const struct leaf *leaf;
 
-    if (!s->present || s->serial == PURGE)
+    if (!IN_JOB(s))
         return;
     leaf = &p->leaves[s->serial % p->nleaves];
     side->page = engine == AT_FRONT ? leaf->front : leaf->back;
@@ -149,4 +155,37 @@ void path_step(struct path *p)
     feed(p);
     print_side(p, AT_FRONT);
     print_side(p, AT_BACK);
+}
+
+int path_jam(struct path *p, int at)
+{
+    if (at == AT_STAPLER) {
+        if (p->stapler.count == 0)
+            return 0;
+        pile_waste(p, &p->stapler);
+    } else if (at == AT_COLLATOR) {
+        /* The operator can't reach in here, so the damaged sheet stays on its pile. */
+        if (p->collator.count == 0)
+            return 0;
+        p->collator.sheets[p->collator.count - 1].creased = 1;
+    } else {
+        if (!p->station[at].present)
+            return 0;
+        p->wasted[p->station[at].tray]++;
+        p->station[at].present = 0;
+    }
+    return 1;
+}
+
+void path_restart(struct path *p, const struct restart *r)
+{
+    int at, ahead = 0;
+
+    if (r->dump_collator)
+        pile_waste(p, &p->collator);
+    for (at = AT_BRIDGE; at >= AT_FEEDER; at--)
+        if (IN_JOB(&p->station[at]) && ahead++ >= r->let_through)
+            p->station[at].serial = PURGE;
+    p->next_serial = r->next_serial;
+    p->tabs_to_skip = r->tabs_to_skip;
 }

@@ -39,6 +39,9 @@ struct sheet {
     int creased;
 };
 
+/* Whether a station holds a sheet that is bound for a booklet. */
+#define IN_JOB(s) ((s)->present && (s)->serial != PURGE)
+
 struct pile {
     struct sheet *sheets;
     long long count, room;
@@ -63,11 +66,23 @@ struct path {
     long long pulled[NTRAYS], wasted[NTRAYS];
 };
 
+/* How to carry on after a jam. */
+struct restart {
+    int dump_collator;
+    int let_through; /* how many of the job's leading sheets go on; the rest are purged */
+    long long next_serial;
+    int tabs_to_skip;
+};
+
 /* Takes over leaves, which must come from malloc. */
 void path_open(struct path *p, struct leaf *leaves, int nleaves, int nsets, int ncuts);
 void path_close(struct path *p);
 
 int path_busy(const struct path *p);
 void path_step(struct path *p);
+
+/* Jams the paper at one place. Returns 0, and does nothing, if there is none. */
+int path_jam(struct path *p, int at);
+void path_restart(struct path *p, const struct restart *r);
 
 #endif

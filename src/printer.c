@@ -9,6 +9,8 @@ struct Printer {
   struct path path;
 };
 
+_Static_assert((int)Place_stapler == AT_STAPLER, "a Place is passed as the controller's number");
+
 static int tray_of(Stock stock) {
   switch (stock.kind) {
     case Stock_plain: return TRAY_PLAIN;
@@ -38,6 +40,10 @@ static Paper paper_of(const struct sheet *sheet) {
     .back = image_of(sheet->back),
     .is_creased = sheet->creased,
   };
+}
+
+static Tracked tracked_of(const struct sheet *sheet) {
+  return (Tracked){.serial = sheet->serial, .paper = paper_of(sheet)};
 }
 
 static SheetCounts counts_of(const long long by_tray[NTRAYS]) {
@@ -74,13 +80,45 @@ static void printer_free_Printer(Printer *self) {
   free(self);
 }
 
-static Event printer_Printer_run(Printer *self) {
+static Event printer_Printer_run(Printer *self, JamList jams) {
   struct path *path = &self->path;
   while (path_busy(path)) {
+    for (size_t i = 0; i < jams.size; i++) {
+      Jam jam = jams.data[i];
+      if (jam.tick <= path->tick && path_jam(path, jam.place)) {
+        return (Event){.kind = Event_jammed, .jammed = jam.place};
+      }
+    }
     path_step(path);
     if (path->delivered.count > 0) return delivery_of(&path->delivered);
   }
   return (Event){.kind = Event_finished};
+}
+
+static void printer_Printer_restart(Printer *self, Plan plan) {
+  struct restart restart = {
+    .dump_collator = plan.discards_partial_set,
+    .let_through = plan.kept_in_flight,
+    .next_serial = plan.resume_at,
+    .tabs_to_skip = plan.tabs_to_skip,
+  };
+  path_restart(&self->path, &restart);
+}
+
+static Tracking printer_Printer_tracking(Printer *self) {
+  const struct path *path = &self->path;
+  Tracking tracking = {
+    .sets_delivered = path->sets_stacked,
+    .is_stapling = path->stapler.count > 0,
+    .tabs_pulled = path->pulled[TRAY_TAB],
+  };
+  for (long long i = 0; i < path->collator.count; i++) {
+    stet_push(&tracking.partial_set, tracked_of(&path->collator.sheets[i]));
+  }
+  for (int at = AT_BRIDGE; at >= AT_FEEDER; at--) {
+    if (IN_JOB(&path->station[at])) stet_push(&tracking.in_flight, tracked_of(&path->station[at]));
+  }
+  return tracking;
 }
 
 static Meters printer_Printer_meters(Printer *self) {

@@ -11,7 +11,34 @@ pub data Paper { stock: Stock, front: Image?, back: Image?, is_creased: Bool = f
 pub data SheetCounts { plain: Size = 0, covers: Size = 0, tabs: Size = 0 }
 pub data Meters { ticks: Size, pulled: SheetCounts, wasted: SheetCounts }
 
-pub type Event = delivered(List<Paper>) | finished
+// The places where paper can jam, in the order that it passes them, as in legacy/path.h.
+pub type Place = feeder | aligner | front | inverter | back | exit | bridge | collator | stapler
+
+// Jams the first paper that's at this place, at or after this tick.
+pub data Jam { place: Place, tick: Tick }
+pub type Tick = Int where it >= 0
+
+// A sheet that's bound for a booklet. Serials count the job's sheets from 0, through all its sets.
+pub data Tracked { serial: Int, paper: Paper }
+
+// The controller's sheet tracking. It leaves out what's already bound for the purge tray.
+pub data Tracking {
+  sets_delivered: Size,
+  is_stapling: Bool,
+  partial_set: List<Tracked>,  // in the collator, with the first sheet first
+  in_flight: List<Tracked>,    // from the bridge back to the feeder
+  tabs_pulled: Size,
+}
+
+// What a recovery decides.
+pub data Plan {
+  discards_partial_set: Bool,
+  kept_in_flight: Size,  // These leading sheets go on, and those behind them are purged.
+  resume_at: Int,        // the serial of the next sheet to feed
+  tabs_to_skip: Size,    // purged just before the next divider, or else when the job ends
+}
+
+pub type Event = delivered(List<Paper>) | jammed(Place) | finished
 
 pub foreign type Printer
 
@@ -19,9 +46,13 @@ pub port Controller {
   Printer.open(leaves: [Leaf], sets: Count, cuts: Count) -> Printer
     require 1 <= leaves.size <= 2_147_483_647
 
-  // Steps the paper path until something happens.
-  Printer.run(edit self) -> Event
+  // Steps the paper path until something happens. Of two jams that are due, the first one happens.
+  Printer.run(edit self, jams: [Jam]) -> Event
 
+  Printer.restart(edit self, plan: Plan)
+    require plan.resume_at >= 0, plan.tabs_to_skip <= 2_147_483_647
+
+  Printer.tracking(self) readonly -> Tracking
   Printer.meters(self) readonly -> Meters
 }
 

@@ -15,9 +15,9 @@ fn good_set(set: Count) -> List<Paper> {
 
 test "with no jam, every set comes out and only the spare tabs are wasted" {
   var printer = small_printer()
-  expect printer.run() == :delivered(good_set(1))
-  expect printer.run() == :delivered(good_set(2))
-  expect printer.run() == :finished
+  expect printer.run([]) == :delivered(good_set(1))
+  expect printer.run([]) == :delivered(good_set(2))
+  expect printer.run([]) == :finished
   expect printer.meters() == Meters {
     ticks: 20,
     pulled: SheetCounts { plain: 4, covers: 2, tabs: 6 },
@@ -28,8 +28,55 @@ test "with no jam, every set comes out and only the spare tabs are wasted" {
 test "booklets that arrive faster than the stapler works stay apart" {
   var printer = load(Job([:body(1)], sets: 5, cuts: 5))
   for set in 1..=5 {
-    expect printer.run() == :delivered([Paper { stock: :plain, front: image(set, 1), back: none }])
+    expect printer.run([])
+      == :delivered([Paper { stock: :plain, front: image(set, 1), back: none }])
   }
 
-  expect printer.run() == :finished
+  expect printer.run([]) == :finished
+}
+
+fn Printer.jam(edit self, place: Place, tick: Tick) {
+  expect @run([Jam { place, tick }]) == :jammed(place)
+}
+
+test "a jam takes one sheet, and strands others that are blank or printed on one side" {
+  var printer = load(Job([:body(20)], sets: 1, cuts: 5))
+  printer.jam(:front, tick: 5)
+  expect printer.tracking().in_flight == [
+    Tracked { serial: 0, paper: Paper { stock: :plain, front: image(1, 1), back: image(1, 2) } },
+    Tracked { serial: 1, paper: Paper { stock: :plain, front: image(1, 3), back: none } },
+    Tracked { serial: 3, paper: Paper { stock: :plain, front: none, back: none } },
+    Tracked { serial: 4, paper: Paper { stock: :plain, front: none, back: none } },
+  ]
+  expect printer.meters().wasted == SheetCounts { plain: 1 }
+}
+
+test "a jam in the collator waits for paper, and creases it" {
+  var printer = small_printer()
+  printer.jam(:collator, tick: 0)
+  expect printer.meters().ticks == 8
+  expect printer.tracking().partial_set.map(sheet => sheet.paper.is_creased) == [true]
+}
+
+test "a jam in the stapler takes the whole set" {
+  var printer = small_printer()
+  printer.jam(:stapler, tick: 0)
+  expect not printer.tracking().is_stapling and printer.tracking().sets_delivered == 0
+  expect printer.meters().wasted == SheetCounts { plain: 2, covers: 1, tabs: 1 }
+}
+
+test "a reprinted divider lands on whichever tab the skipping leaves on top" {
+  (tabs_to_skip, cut) = each((0, 2), (1, 3), (2, 1))
+  var printer = small_printer()
+  printer.jam(:aligner, tick: 3)
+  printer.restart(Plan {
+    discards_partial_set: false,
+    kept_in_flight: 1,
+    resume_at: 1,
+    tabs_to_skip,
+  })
+
+  var expected = good_set(1)
+  expected[1].stock = :tab(cut)
+  expect printer.run([]) == :delivered(expected)
 }
