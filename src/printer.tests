@@ -1,20 +1,9 @@
 // These tests call the real C code.
 
-fn image(set: Count, page: Count) -> Image { Image { set, page } }
-
-fn small_printer() -> Printer { load(Job([:cover, :divider, :body(3)], sets: 2, cuts: 3)) }
-
-fn good_set(set: Count) -> List<Paper> {
-  [
-    Paper { stock: :cover, front: image(set, 1), back: image(set, 2) },
-    Paper { stock: :tab(1), front: image(set, 3), back: none },
-    Paper { stock: :plain, front: image(set, 4), back: image(set, 5) },
-    Paper { stock: :plain, front: image(set, 6), back: none },
-  ]
-}
+import ./samples { good_set, image, small_job }
 
 test "with no jam, every set comes out and only the spare tabs are wasted" {
-  var printer = small_printer()
+  var printer = load(small_job())
   expect printer.run([]) == :delivered(good_set(1))
   expect printer.run([]) == :delivered(good_set(2))
   expect printer.run([]) == :finished
@@ -52,14 +41,14 @@ test "a jam takes one sheet, and strands others that are blank or printed on one
 }
 
 test "a jam in the collator waits for paper, and creases it" {
-  var printer = small_printer()
+  var printer = load(small_job())
   printer.jam(:collator, tick: 0)
   expect printer.meters().ticks == 8
   expect printer.tracking().partial_set.map(sheet => sheet.paper.is_creased) == [true]
 }
 
 test "a jam in the stapler takes the whole set" {
-  var printer = small_printer()
+  var printer = load(small_job())
   printer.jam(:stapler, tick: 0)
   expect not printer.tracking().is_stapling and printer.tracking().sets_delivered == 0
   expect printer.meters().wasted == SheetCounts { plain: 2, covers: 1, tabs: 1 }
@@ -67,7 +56,7 @@ test "a jam in the stapler takes the whole set" {
 
 test "a reprinted divider lands on whichever tab the skipping leaves on top" {
   (tabs_to_skip, cut) = each((0, 2), (1, 3), (2, 1))
-  var printer = small_printer()
+  var printer = load(small_job())
   printer.jam(:aligner, tick: 3)
   printer.restart(Plan {
     discards_partial_set: false,

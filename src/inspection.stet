@@ -1,0 +1,121 @@
+// Checks the finished stack as a person would, by the paper and the ink alone. It trusts neither
+// the controller's tracking nor either recovery.
+
+import ./job { Count, Job, Leaf, Stock, page_numbers }
+import ./printer { Image, Paper }
+
+pub type Fault =
+  | wrong_side(found: Image?, wanted: Count?)  // None is a blank side.
+  | wrong_stock(page: Count, found: Stock, wanted: Stock)
+  | creased(page: Count)
+  | ends_before(page: Count)
+  | extra_sheets
+
+spec fn shows(side: Image?, set: Int, page: Count?) -> Bool {
+  if side is some(image) { image.set == set and page == image.page } else { page is none }
+}
+
+spec fn is_copy_of(paper: Paper, leaf: Leaf, set: Int) -> Bool {
+  shows(paper.front, set, leaf.front)
+    and shows(paper.back, set, leaf.back)
+    and paper.stock == leaf.stock
+    and not paper.is_creased
+}
+
+spec fn is_whole_set(papers: [Paper], leaves: [Leaf], set: Int) -> Bool {
+  papers.size == leaves.size and every at, paper in papers { is_copy_of(paper, leaves[at], set) }
+}
+
+spec fn page_on(side: Image?) -> [Int] {
+  if side is some(image) { [image.page] } else { [] }
+}
+
+// The page numbers that a reader sees, leafing through from the front.
+spec fn pages_seen(papers: [Paper]) -> [Int] {
+  last = papers.last() else return []
+  pages_seen(papers[..papers.size - 1]) + page_on(last.front) + page_on(last.back)
+}
+
+proof fn whole_set_has_its_pages(papers: [Paper], leaves: [Leaf], set: Int) {
+  require is_whole_set(papers, leaves, set)
+  claim pages_seen(papers) == page_numbers(leaves)
+
+  if papers.size > 0 {
+    whole_set_has_its_pages(papers[..papers.size - 1], leaves[..leaves.size - 1], set)
+  }
+}
+
+fn side_fault(found: Image?, set: Count, wanted: Count?) -> Fault? {
+  if found == wanted.map(page => Image { set, page }) { none } else { :wrong_side(found, wanted) }
+}
+
+fn sheet_fault(paper: Paper, leaf: Leaf, set: Count) -> Fault? {
+  claim (result is none) == is_copy_of(paper, leaf, set)
+
+  if side_fault(paper.front, set, leaf.front) is some(fault) { return fault }
+  if side_fault(paper.back, set, leaf.back) is some(fault) { return fault }
+  if paper.stock != leaf.stock { return :wrong_stock(leaf.front, paper.stock, leaf.stock) }
+  if paper.is_creased { :creased(leaf.front) } else { none }
+}
+
+pub fn first_fault(job: Job, set: Count, papers: [Paper]) -> Fault? {
+  claim (result is none) == is_whole_set(papers, job.leaves, set)
+
+  // A booklet that passes has each page exactly once and in order.
+  claim if result is none { pages_seen(papers) == range_list(1, job.pages + 1) }
+
+  for at, leaf in job.leaves {
+    invariant at <= papers.size
+    invariant every done in 0..at { is_copy_of(papers[done], job.leaves[done], set) }
+
+    paper = papers.get(at) else return :ends_before(leaf.front)
+    if sheet_fault(paper, leaf, set) is some(fault) { return fault }
+  }
+
+  if papers.size > job.leaves.size { return :extra_sheets }
+  proof whole_set_has_its_pages(papers, job.leaves, set)
+  none
+}
+
+// A repeat is any further copy of a set that was already delivered in good condition.
+pub type Verdict = good | repeat | faulty(Fault)
+pub data Booklet { set: Count, verdict: Verdict }
+
+pub type Stack {
+  pub readonly booklets: List<Booklet> = [],
+  pub readonly rejected_sheets: Size = 0,  // those in booklets that aren't good
+  good_sets: Set<Count> = Set(),
+}
+  claim every set: Count {
+    @good_sets.has(set) == @booklets.has(Booklet { set, verdict: :good })
+  }
+
+pub fn Stack.new() -> Stack { Stack {} }
+
+// A booklet is taken for the set that its first page names.
+pub fn Stack.add(edit self, job: Job, papers: [Paper]) {
+  claim @booklets.size == (old @booklets).size + 1
+  claim @booklets[..@booklets.size - 1] == old @booklets
+  claim if @booklets.last() is some(added) {
+    (added.verdict is :good)
+      == (is_whole_set(papers, job.leaves, added.set) and not (old @good_sets).has(added.set))
+  }
+
+  set = papers[0].front?.set else panic("the path prints the front of every sheet that it collates")
+  verdict: Verdict = if @good_sets.has(set) {
+    :repeat
+  } else if first_fault(job, set, papers) is some(fault) {
+    :faulty(fault)
+  } else {
+    :good
+  }
+
+  @booklets.push(Booklet { set, verdict })
+  if verdict is :good { @good_sets.add(set) } else { @rejected_sheets += papers.size }
+}
+
+// Whether this is the stack that was ordered: one good booklet for each set, in order.
+pub fn Stack.is_right(self, job: Job) -> Bool {
+  @booklets.size == job.sets
+    and every at, booklet in @booklets { booklet.set == at + 1 and booklet.verdict is :good }
+}

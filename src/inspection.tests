@@ -1,0 +1,47 @@
+import ./samples { good_set, image, small_job }
+
+fn fault_after(damage: fn(edit List<Paper>)) -> Fault? {
+  var papers = good_set(1)
+  damage(edit papers)
+  first_fault(small_job(), 1, papers)
+}
+
+test "each way to spoil a booklet is named" {
+  expect first_fault(small_job(), 1, good_set(1)) is none
+  expect fault_after((edit papers) => papers.remove(2)) == :wrong_side(image(1, 6), 4)
+  expect fault_after((edit papers) => papers.swap(0, 1)) == :wrong_side(image(1, 3), 1)
+  expect fault_after((edit papers) => papers.insert(2, papers[2])) == :wrong_side(image(1, 4), 6)
+  expect fault_after((edit papers) => { papers[2].back = none }) == :wrong_side(none, 5)
+  expect fault_after((edit papers) => { papers[3] = good_set(2)[3] }) == :wrong_side(image(2, 6), 6)
+  expect fault_after((edit papers) => { papers[1].stock = :tab(2) })
+    == :wrong_stock(3, :tab(2), :tab(1))
+  expect fault_after((edit papers) => { papers[0].stock = :plain })
+    == :wrong_stock(1, :plain, :cover)
+  expect fault_after((edit papers) => { papers[2].is_creased = true }) == :creased(4)
+  expect fault_after((edit papers) => papers.truncate(3)) == :ends_before(6)
+  expect fault_after((edit papers) => papers.push(papers[3])) == :extra_sheets
+}
+
+fn stack_of(booklets: [List<Paper>]) -> Stack {
+  var stack = Stack()
+  for papers in booklets { stack.add(small_job(), papers) }
+  stack
+}
+
+type SetNumber = Int where 1 <= it <= 3
+
+test "a stack is right only with each set once, in order" (sets: List<SetNumber>) {
+  expect stack_of(sets.map(set => good_set(set))).is_right(small_job()) == (sets == [1, 2])
+}
+
+test "one bad booklet makes the stack wrong" {
+  expect stack_of([good_set(1), good_set(2)]).is_right(small_job())
+  expect not stack_of([good_set(1), copy good_set(2)[..3]]).is_right(small_job())
+}
+
+test "a set is a repeat only once a good copy has been delivered" {
+  stack = stack_of([copy good_set(1)[..3], good_set(1), good_set(1)])
+  expect stack.booklets.map(booklet => booklet.verdict)
+    == [:faulty(:ends_before(6)), :good, :repeat]
+  expect stack.rejected_sheets == 7
+}
