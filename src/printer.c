@@ -1,12 +1,14 @@
-// The C side of printer.stet, which only converts values to and from the controller's.
+// The C side of printer.stet, which drives the controller and converts its values.
 // files: legacy
-// cc: -Ilegacy legacy/path.c
+// cc: -Ilegacy legacy/path.c legacy/resume.c
 #include <stdlib.h>
 #include "path.h"
+#include "resume.h"
 #include "stet.h"
 
 struct Printer {
   struct path path;
+  struct resume resume;
 };
 
 _Static_assert((int)Place_stapler == AT_STAPLER, "a Place is passed as the controller's number");
@@ -90,9 +92,21 @@ static Event printer_Printer_run(Printer *self, JamList jams) {
       }
     }
     path_step(path);
+    resume_watch(&self->resume, path);
     if (path->delivered.count > 0) return delivery_of(&path->delivered);
   }
   return (Event){.kind = Event_finished};
+}
+
+static Plan printer_Printer_old_plan(Printer *self, Place jammed_at) {
+  struct restart restart;
+  resume_plan(&self->resume, &self->path, jammed_at, &restart);
+  return (Plan){
+    .discards_partial_set = restart.dump_collator,
+    .kept_in_flight = restart.let_through,
+    .resume_at = restart.next_serial,
+    .tabs_to_skip = restart.tabs_to_skip,
+  };
 }
 
 static void printer_Printer_restart(Printer *self, Plan plan) {

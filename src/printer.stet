@@ -49,6 +49,9 @@ pub port Controller {
   // Steps the paper path until something happens. Of two jams that are due, the first one happens.
   Printer.run(edit self, jams: [Jam]) -> Event
 
+  // Asks the controller's own recovery what to do.
+  Printer.old_plan(edit self, jammed_at: Place) -> Plan
+
   Printer.restart(edit self, plan: Plan)
     require plan.resume_at >= 0, plan.tabs_to_skip <= 2_147_483_647
 

@@ -69,3 +69,42 @@ test "a reprinted divider lands on whichever tab the skipping leaves on top" {
   expected[1].stock = :tab(cut)
   expect printer.run([]) == :delivered(expected)
 }
+
+// Returns all that's delivered when the small job jams once, and the old recovery restarts it.
+fn old_stack(place: Place, tick: Tick) -> List<List<Paper>> {
+  var printer = load(small_job()), stack = List<List<Paper>>()
+  var jams: List<Jam> = [Jam { place, tick }]
+  loop {
+    match printer.run(jams) {
+      :delivered(papers) => stack.push(papers)
+      :jammed(_) => {
+        jams.clear()
+        plan = printer.old_plan(place)
+        printer.restart(plan)
+      }
+      :finished => {
+        expect jams.is_empty()
+        return stack
+      }
+    }
+  }
+}
+
+test "the old recovery gets over any one jam inside the engine" {
+  place: Place = each(:aligner, :front, :inverter, :back, :exit)
+  expect old_stack(place, each(0..=13)) == [good_set(1), good_set(2)]
+}
+
+test "the old recovery loses a sheet that jams on the bridge" {
+  var short = good_set(1)
+  short.remove(2)
+  expect old_stack(:bridge, 9) == [short, good_set(2)]
+}
+
+test "the old recovery is a tab out for the rest of the job once one jams in the feeder" {
+  expect old_stack(:feeder, 2).map(papers => papers[1].stock) == [:tab(2), :tab(2)]
+}
+
+test "the old recovery prints a delivered set again after a jam in the finisher" {
+  expect old_stack(:stapler, 17) == [good_set(1), good_set(1), good_set(2)]
+}
