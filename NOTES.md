@@ -13,5 +13,6 @@ These are about the new recovery. Where the old one breaks the first three, the 
 1. Every delivered set contains each page exactly once and in order.
 2. A tab divider always lands on stock with the right tab position.
 3. Sets that were safely delivered before a jam are never printed again.
-4. No sheet that could go into the booklet next is thrown away, and no whole bank of tabs is skipped.
+4. Good sheets ahead of a jam aren't thrown away unless their partial set is spoiled, and a restart
+   never skips a whole bank of tabs.
 5. A bad booklet is never reported as good, nor a good one as bad.
