@@ -9,6 +9,28 @@ pub type Stock = plain | cover | tab(Count)
 // What a booklet is made of. A body is a run of pages that starts on a new sheet.
 pub type Part = cover | divider | body(Count)
 
+pub Part is Shown {
+  fn text(self) -> Text {
+    match self {
+      :cover => "cover"
+      :divider => "tab"
+      :body(pages) => "{pages}"
+    }
+  }
+}
+
+pub Part is FromText {
+  misfit = "has to be cover, tab or a number of pages from 1 to 2147483647"
+
+  fn read(text: Str) -> Part? {
+    match text {
+      "cover" => :cover
+      "tab" => :divider
+      else => :body(try Count.of(try text.parse_digits(10)))
+    }
+  }
+}
+
 // One sheet of the booklet as it should come out. Pages are numbered from 1 through the whole
 // booklet, including its covers and dividers.
 pub data Leaf { stock: Stock, front: Count, back: Count? }

@@ -18,6 +18,19 @@ pub type Place = feeder | aligner | front | inverter | back | exit | bridge | co
 pub data Jam { place: Place, tick: Tick }
 pub type Tick = Int where it >= 0
 
+pub Jam is Shown {
+  fn text(self) -> Text { "{@place.name}@{@tick}" }
+}
+
+pub Jam is FromText {
+  misfit = "has to be a place and a tick, such as inverter@12"
+
+  fn read(text: Str) -> Jam? {
+    (place, some(tick)) = text.cut('@') else return none
+    Jam { place: try Place.from_name(place), tick: try Tick.of(try tick.parse_digits(10)) }
+  }
+}
+
 // A sheet that's bound for a booklet. Serials count the job's sheets from 0, through all its sets.
 pub data Tracked { serial: Int, paper: Paper }
 

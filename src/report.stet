@@ -1,0 +1,141 @@
+// Puts the results of trials into words.
+
+import unicode
+import ./inspection { Booklet, Fault, Stack }
+import ./job { Count, Job, Stock }
+import ./printer { Image }
+import ./trial { Stop, Trial }
+
+pub fn comparison(job: Job, with_old: Trial, with_new: Trial) -> Text {
+  sections = [
+    job_line(job),
+    "Old recovery (C)\n{story(job, with_old)}",
+    "New recovery\n{story(job, with_new)}",
+    totals(job, with_old, with_new),
+  ]
+  sections.join("\n")
+}
+
+fn counted(count: Int, noun: Str) -> Text { count.with_noun(noun, "{noun}s") }
+
+fn job_line(job: Job) -> Text {
+  var line = "{counted(job.sets, "set")} of {counted(job.pages, "page")}"
+  line += " on {counted(job.leaves.size, "sheet")}"
+  if job.dividers > 0 {
+    line += ", with {counted(job.dividers, "divider")} on {job.cuts}-cut tabs"
+  }
+
+  "{line}\n"
+}
+
+fn story(job: Job, trial: Trial) -> Text {
+  var text = ""
+  for stop in trial.stops { text += "  {jam_line(stop)}\n    {plan_line(job, stop)}\n" }
+  for jam in trial.missed { text += "  {jam} met no paper\n" }
+  text + stack_lines(trial.stack)
+}
+
+fn jam_line(stop: Stop) -> Text {
+  "jam {stop.jam}: {counted(stop.in_flight, "sheet")} in flight, {stop.half_printed} half printed"
+}
+
+fn plan_line(job: Job, stop: Stop) -> Text {
+  plan = stop.plan
+  var steps = List<Text>()
+  if plan.discards_partial_set and stop.collated > 0 {
+    steps.push("discard a partial set of {stop.collated}")
+  }
+
+  if plan.kept_in_flight > 0 { steps.push("keep {plan.kept_in_flight}") }
+  purged = stop.in_flight - plan.kept_in_flight
+  if purged > 0 { steps.push("purge {purged}") }
+  if plan.tabs_to_skip > 0 { steps.push("skip {counted(plan.tabs_to_skip, "tab")}") }
+
+  set = plan.resume_at / job.leaves.size + 1
+  page = job.leaves[plan.resume_at % job.leaves.size].front
+  steps.push(
+    if set > job.sets { "nothing left to print" } else { "resume at set {set} page {page}" }
+  )
+  steps.join(", ")
+}
+
+// Lists the stack from the bottom up. Consecutive sets with the same verdict share a line.
+fn stack_lines(stack: Stack) -> Text {
+  var text = "", run_start = 0
+  for at, booklet in stack.booklets {
+    verdict = verdict_text(booklet)
+    if stack.booklets.get(at + 1) is some(next)
+        and next.set == booklet.set + 1
+        and verdict_text(next) == verdict {
+      continue
+    }
+
+    first = stack.booklets[run_start].set
+    sets = if first == booklet.set { "set {first}" } else { "sets {first}-{booklet.set}" }
+    text += "  {sets}: {verdict}\n"
+    run_start = at + 1
+  }
+
+  text
+}
+
+fn verdict_text(booklet: Booklet) -> Text {
+  match booklet.verdict {
+    :good => "good"
+    :repeat => "REPEAT, already delivered"
+    :faulty(fault) => "FAULTY, {fault_text(booklet.set, fault)}"
+  }
+}
+
+fn fault_text(set: Count, fault: Fault) -> Text {
+  match fault {
+    :wrong_side(found, wanted) => {
+      expected = wanted.map(page => Image { set, page })
+      "{side_text(set, found)} is where {side_text(set, expected)} should be"
+    }
+    :wrong_stock(page, found, wanted) =>
+      "page {page} is on {stock_text(found)}, not {stock_text(wanted)}"
+    :creased(page) => "page {page} is creased"
+    :ends_before(page) => "it ends before page {page}"
+    :extra_sheets => "it goes on after its last page"
+  }
+}
+
+fn side_text(set: Count, side: Image?) -> Text {
+  image = side else return "a blank side"
+  if image.set == set { "page {image.page}" } else { "page {image.page} of set {image.set}" }
+}
+
+fn stock_text(stock: Stock) -> Text {
+  match stock {
+    :plain => "plain paper"
+    :cover => "cover stock"
+    :tab(cut) => "tab {cut}"
+  }
+}
+
+fn totals(job: Job, with_old: Trial, with_new: Trial) -> Text {
+  var rows: List<List<Text>> = [["", "old", "new"]]
+  new_figures = figures(job, with_new)
+  for at, (label, old_figure) in figures(job, with_old) {
+    rows.push([label, old_figure, new_figures[at].1])
+  }
+
+  unicode.format_table(rows, [:left, :right, :right])
+}
+
+fn figures(job: Job, trial: Trial) -> List<(Text, Text)> {
+  booklets = trial.stack.booklets
+  good = booklets.count(booklet => booklet.verdict is :good)
+  [
+    ("stack", if trial.stack.is_right(job) { "right" } else { "WRONG" }),
+    ("  good sets", "{good}/{job.sets}"),
+    ("  faulty", "{booklets.count(booklet => booklet.verdict is :faulty(_))}"),
+    ("  repeated", "{booklets.count(booklet => booklet.verdict is :repeat)}"),
+    ("wasted sheets", "{trial.wasted_sheets()}"),
+    ("  plain", "{trial.meters.wasted.plain}"),
+    ("  covers", "{trial.meters.wasted.covers}"),
+    ("  tabs", "{trial.meters.wasted.tabs}"),
+    ("  in faulty or repeated sets", "{trial.stack.rejected_sheets}"),
+  ]
+}
