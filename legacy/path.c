@@ -63,14 +63,19 @@ static int all_fed(const struct path *p)
     return p->next_serial >= (long long)p->nsets * p->nleaves;
 }
 
-int path_busy(const struct path *p)
+static int engine_busy(const struct path *p)
 {
     int at;
 
     for (at = 0; at < NSTATIONS; at++)
         if (p->station[at].present)
             return 1;
-    return !all_fed(p) || p->tabs_to_skip > 0 || p->stapler.count > 0;
+    return !all_fed(p) || p->tabs_to_skip > 0;
+}
+
+int path_busy(const struct path *p)
+{
+    return engine_busy(p) || p->collator.count > 0 || p->stapler.count > 0;
 }
 
 /* A tray can only give its top sheet, so nothing but the number pulled decides a tab's position. */
@@ -155,6 +160,10 @@ void path_step(struct path *p)
     feed(p);
     print_side(p, AT_FRONT);
     print_side(p, AT_BACK);
+
+    /* A set whose last sheet never came is thrown out when the job ends. */
+    if (!engine_busy(p))
+        pile_waste(p, &p->collator);
 }
 
 int path_jam(struct path *p, int at)

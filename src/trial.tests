@@ -71,6 +71,7 @@ test "after one jam, the new recovery wastes no more than the old one does to ma
     for place in Place.all {
       before = run(job, [Jam { place, tick }], :old)
       after = run(job, [Jam { place, tick }], :new)
+      expect_stock_adds_up(job, before)
       if before.stack.is_right(job) { expect after.wasted_sheets() <= before.wasted_sheets() }
     }
   }
@@ -89,4 +90,10 @@ test "a sheet is half printed only if it has a back to come" {
   // At tick 4 the cover is in the inverter, and the divider has just had its one side printed.
   stop = run(small_job(), [Jam { place: :feeder, tick: 4 }], :new).stops[0]
   expect stop.in_flight == 3 and stop.half_printed == 1
+}
+
+test "a set that never gets its last sheet counts as waste" {
+  trial = run(small_job(), [Jam { place: :bridge, tick: 16 }], :old)
+  expect trial.stack.booklets.size == 1
+  expect trial.meters.wasted == printer.SheetCounts { plain: 2, covers: 1, tabs: 5 }
 }
