@@ -1,4 +1,4 @@
-// unjam compare PART... [--sets N] [--cuts N] [--jam PLACE@TICK]...
+// unjam compare PART... [--sets N] [--cuts N] [--jam PLACE@TICK]... [--random N] [--seed N]
 //
 // Exits with 1 if the new recovery delivers a wrong stack, 2 for a bad command line, and 3 if
 // output was lost. What the old recovery gets wrong is only reported.
@@ -25,6 +25,8 @@ type Parts = List<Part> where it.size > 0
 data Jams {
   // jam the feeder, aligner, front, inverter, back, exit, bridge, collator or stapler
   chosen: List<Jam>,
+  random: Size = 0,  // add this many jams at random
+  seed: Int = 1,     // the same seed gives the same random jams
 }
 
 Options is cli.Cli { command as "COMMAND" }
@@ -32,7 +34,8 @@ Jams is cli.Cli { chosen as "--jam PLACE@TICK" }
 
 data Outcome { text: Text, is_new_right: Bool }
 
-fn compare(job: Job, jams: [Jam]) -> Outcome {
+fn compare(job: Job, options: Jams) -> Outcome {
+  jams = options.chosen + trial.random_jams(job, options.random, options.seed)
   with_old = trial.run(job, jams, :old)
   with_new = trial.run(job, jams, :new)
   Outcome {
@@ -43,7 +46,7 @@ fn compare(job: Job, jams: [Jam]) -> Outcome {
 
 fn run(options: Options) -> Outcome {
   match options.command {
-    :compare(parts, jams) => compare(Job(parts, options.sets, options.cuts), jams.chosen)
+    :compare(parts, jams) => compare(Job(parts, options.sets, options.cuts), jams)
   }
 }
 

@@ -61,6 +61,16 @@ test "a discarded set, and a jam that came too late, are shown for both" with sc
   })
 }
 
+test "random jams add to the chosen ones, and a seed repeats them" with scenarios {
+  with_tool(() => {
+    command = "compare {small_job} --jam exit@0 --random 4 --seed"
+    outcome = run_command("{command} 7")
+    expect outcome.exit_code == 0 and outcome.stdout.count("@") == 2 * 5
+    expect run_command("{command} 7") == outcome
+    expect run_command("{command} 8") != outcome
+  })
+}
+
 test "a bad command line is refused" with scenarios {
   (arguments, message) = each(
     ("compare", "too few arguments"),

@@ -1,5 +1,6 @@
 // Runs a job through the C paper path, injecting jams and restarting by one of the recoveries.
 
+import random
 import ./inspection { Stack }
 import ./job { Job }
 import ./printer { Jam, Meters, Place, Plan, Tick, Tracked }
@@ -69,6 +70,17 @@ fn is_half_printed(job: Job, sheet: Tracked) -> Bool {
 pub fn Trial.wasted_sheets(self) -> Int {
   wasted = @meters.wasted
   wasted.plain + wasted.covers + wasted.tabs + @stack.rejected_sheets
+}
+
+// Scatters jams over the time that the job takes when nothing jams.
+pub fn random_jams(job: Job, count: Size, seed: Int) -> List<Jam> {
+  if count == 0 { return [] }  // This saves a run of the whole job.
+  ticks = run(job, [], :new).meters.ticks
+  var rng = random.new(seed)
+  List.filled_by(count, _ => Jam {
+    place: Place.all[rng.below(Place.all.size)],
+    tick: rng.between(1, ticks),
+  })
 }
 
 // The jams that are still to come. Each place has its own list, with the earliest jam last, so one

@@ -14,3 +14,9 @@ code=0
 "$PROGRAM" compare staple 2> out || code=$?
 test "$code" = 2
 expect_line 'unjam: PARTS has to be cover, tab or a number of pages .*'
+
+# A long run, and then a thick booklet.
+"$PROGRAM" compare cover tab 6 tab 3 cover --sets 20000 --random 5000 > out
+expect_line '  sets 1-20000: good'
+"$PROGRAM" compare cover tab 100000 tab 99999 cover --random 20 > out
+expect_line 'stack +[A-Za-z]+ +right'
