@@ -1,4 +1,5 @@
 // unjam compare PART... [--sets N] [--cuts N] [--jam PLACE@TICK]... [--random N] [--seed N]
+// unjam sweep PART... [--sets N] [--cuts N]
 //
 // Exits with 1 if the new recovery delivers a wrong stack, 2 for a bad command line, and 3 if
 // output was lost. What the old recovery gets wrong is only reported.
@@ -7,6 +8,7 @@ import io
 import ./job { Count, Job, Part }
 import ./printer { Jam }
 import ./report
+import ./sweep
 import ./trial
 
 // Jams a simulated printer, and compares its old C recovery with the new one.
@@ -19,6 +21,7 @@ data Options {
 
 type Command =
   | compare(parts: Parts, Jams)  // print the job once with each recovery, and show both stacks
+  | sweep(parts: Parts)          // try every single jam, and count wrong stacks and added waste
 
 type Parts = List<Part> where it.size > 0
 
@@ -44,9 +47,18 @@ fn compare(job: Job, options: Jams) -> Outcome {
   }
 }
 
+fn try_every_jam(job: Job) -> Outcome {
+  results = sweep.run(job)
+  Outcome {
+    text: report.sweep_table(job, results),
+    is_new_right: results.total.with_new.wrong_stacks == 0,
+  }
+}
+
 fn run(options: Options) -> Outcome {
   match options.command {
     :compare(parts, jams) => compare(Job(parts, options.sets, options.cuts), jams)
+    :sweep(parts) => try_every_jam(Job(parts, options.sets, options.cuts))
   }
 }
 

@@ -71,6 +71,30 @@ test "random jams add to the chosen ones, and a seed repeats them" with scenario
   })
 }
 
+// If the first of two sheets jams, the second is lost too, unless it hasn't been fed. If the second
+// jams, only the old recovery flushes the first.
+test "a sweep adds up every single jam" with scenarios {
+  stdout = """
+    1 set of 4 pages on 2 sheets
+
+    place     jams  old wrong  new wrong  old waste  new waste
+    feeder       2          0          0          3          2
+    aligner      2          0          0          4          3
+    front        2          0          0          4          3
+    inverter     2          0          0          4          3
+    back         2          0          0          4          3
+    exit         2          0          0          3          3
+    bridge       2          2          0          5          3
+    collator     1          0          0          2          2
+    stapler      3          0          0          6          6
+    all         18          2          0         35         28
+
+    """
+  with_tool(() => {
+    expect run_command("sweep 4 --sets 1") == CommandResult { stdout }
+  })
+}
+
 test "a bad command line is refused" with scenarios {
   (arguments, message) = each(
     ("compare", "too few arguments"),

@@ -4,6 +4,7 @@ import unicode
 import ./inspection { Booklet, Fault, Stack }
 import ./job { Count, Job, Stock }
 import ./printer { Image }
+import ./sweep { Sweep, Tally }
 import ./trial { Stop, Trial }
 
 pub fn comparison(job: Job, with_old: Trial, with_new: Trial) -> Text {
@@ -14,6 +15,27 @@ pub fn comparison(job: Job, with_old: Trial, with_new: Trial) -> Text {
     totals(job, with_old, with_new),
   ]
   sections.join("\n")
+}
+
+pub fn sweep_table(job: Job, results: Sweep) -> Text {
+  var rows: List<List<Text>> = [
+    ["place", "jams", "old wrong", "new wrong", "old waste", "new waste"],
+  ]
+  for (place, tally) in results.by_place { rows.push(tally_row(place.name, tally)) }
+  rows.push(tally_row("all", results.total))
+
+  "{job_line(job)}\n{unicode.format_table(rows, [:left, :right, :right, :right, :right, :right])}"
+}
+
+fn tally_row(label: Str, tally: Tally) -> List<Text> {
+  [
+    label,
+    "{tally.jams}",
+    "{tally.with_old.wrong_stacks}",
+    "{tally.with_new.wrong_stacks}",
+    "{tally.with_old.extra_waste}",
+    "{tally.with_new.extra_waste}",
+  ]
 }
 
 fn counted(count: Int, noun: Str) -> Text { count.with_noun(noun, "{noun}s") }

@@ -20,3 +20,6 @@ expect_line 'unjam: PARTS has to be cover, tab or a number of pages .*'
 expect_line '  sets 1-20000: good'
 "$PROGRAM" compare cover tab 100000 tab 99999 cover --random 20 > out
 expect_line 'stack +[A-Za-z]+ +right'
+
+"$PROGRAM" sweep cover tab 6 tab 3 tab 1 tab 8 cover --cuts 3 --sets 4 > out
+expect_line 'all +[0-9]+ +[1-9][0-9]* +0 .*'

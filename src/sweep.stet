@@ -1,0 +1,54 @@
+// Tries every single jam that a job can have. The two runs are the same until the jam, so each
+// recovery gets exactly the same problem.
+
+import ./job { Job }
+import ./printer { Jam, Place }
+import ./trial { Trial }
+
+// The waste is what the jams add to that of a clean run, which purges its spare tabs.
+pub data Score { wrong_stacks: Int = 0, extra_waste: Int = 0 }
+pub data Tally { jams: Int = 0, with_old: Score = Score {}, with_new: Score = Score {} }
+pub data Sweep { by_place: List<(Place, Tally)> = [], total: Tally = Tally {} }
+
+pub fn run(job: Job) -> Sweep {
+  clean_waste = trial.run(job, [], :new).wasted_sheets()
+  var sweep = Sweep {}
+  for place in Place.all {
+    var tally = Tally {}, jam = Jam { place, tick: 0 }
+    loop {
+      with_new = trial.run(job, [jam], :new)
+      stop = with_new.stops.first() else break
+      one = Tally {
+        jams: 1,
+        with_old: score(job, trial.run(job, [jam], :old), clean_waste),
+        with_new: score(job, with_new, clean_waste),
+      }
+
+      tally.add(one)
+      sweep.total.add(one)
+      jam.tick = stop.jam.tick + 1
+    }
+
+    sweep.by_place.push((place, tally))
+  }
+
+  sweep
+}
+
+fn score(job: Job, outcome: Trial, clean_waste: Int) -> Score {
+  Score {
+    wrong_stacks: if outcome.stack.is_right(job) { 0 } else { 1 },
+    extra_waste: outcome.wasted_sheets() - clean_waste,
+  }
+}
+
+fn Score.add(edit self, other: Score) {
+  @wrong_stacks += other.wrong_stacks
+  @extra_waste += other.extra_waste
+}
+
+fn Tally.add(edit self, other: Tally) {
+  @jams += other.jams
+  @with_old.add(other.with_old)
+  @with_new.add(other.with_new)
+}
