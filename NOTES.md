@@ -16,3 +16,22 @@ These are about the new recovery. Where the old one breaks the first three, the 
 4. Good sheets ahead of a jam aren't thrown away unless their partial set is spoiled, and a restart
    never skips a whole bank of tabs.
 5. A bad booklet is never reported as good, nor a good one as bad.
+
+## Other rules
+- A cover is one sheet with two pages, and a divider is one sheet with one. Body pages are printed
+  on both sides, and each part starts a new sheet. Page numbers count covers and dividers.
+- Each set starts on a fresh bank of tabs. The spare tabs are purged, after the last set too, and
+  `compare` counts them as waste.
+- A jam from the feeder to the bridge destroys that one sheet. A jam in the collator creases its top
+  sheet, and the collator can only eject its whole pile. A jam in the stapler destroys that set, so a
+  set is safely delivered only once it has left the stapler, which takes up to three ticks.
+- Clearing a jam takes no ticks. Jams that are due together happen in the path's order, and each is
+  recovered from before the next.
+- The two runs drift apart after their first jam, so a later jam may hit different sheets in each,
+  or miss one run altogether. The new recovery can then be the one that wastes more. Only `sweep`
+  always gives both the same problem.
+- A sheet keeps the page that it was fed for, so one that's behind a gap is purged even if it's blank.
+- A booklet counts as the set that its first page names, and only its first fault is shown. Faulty
+  and repeated booklets count as waste, and so does a partial set that's left when the job ends.
+- Sets, cuts and a booklet's pages each go up to 2,147,483,647, the most that the C controller's int
+  holds. A job that's too large for memory ends the program with an error.
