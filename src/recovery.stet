@@ -126,7 +126,6 @@ fn tabs_to_skip(job: Job, from: Size, tabs_pulled: Size) -> Size {
     }
   } by {
     spec between = job.leaves[from..at].count(leaf => leaf.is_divider())
-    prove job.leaves[..at] == job.leaves[..from] + job.leaves[from..at]
     skipping_catches_up(tabs_due, tabs_pulled, between, job.cuts)
   }
 
