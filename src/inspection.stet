@@ -96,6 +96,7 @@ pub fn Stack.new() -> Stack { Stack {} }
 pub fn Stack.add(edit self, job: Job, papers: [Paper]) {
   claim @booklets.size == (old @booklets).size + 1
   claim @booklets[..@booklets.size - 1] == old @booklets
+  claim @booklets.last()?.set == papers.first()?.front?.set
   claim if @booklets.last() is some(added) {
     (added.verdict is :good)
       == (is_whole_set(papers, job.leaves, added.set) and not (old @good_sets).has(added.set))
