@@ -1,5 +1,6 @@
 // These tests run the real main, and the real C code, on a simulated machine.
 import server/scenarios { CommandResult, run_command, start_command }
+import ./printer { Controller, Event, Jam, Printer, Tracking }
 
 fn with_tool(scene: fn()) { scenarios.run(main, autostart: false, scene) }
 
@@ -120,4 +121,59 @@ test "a reader that goes away ends the tool with 141" with scenarios {
     process.close_output()
     expect process.wait_for_exit(1m) == 141
   })
+}
+
+test "output that can't be written ends the tool with 3" with scenarios {
+  Stdout.flush.answer_next(:failed(:full))
+  with_tool(() => {
+    outcome = run_command(each("compare 1", "sweep 1"))
+    expect outcome.exit_code == 3 and outcome.stderr.contains("the output is incomplete")
+  })
+}
+
+// The real controller, except that it reports one tab too many after a certain jam. Only the new
+// recovery plans from the tracking, so only it is misled.
+shared type MiscountsTabs { after: Jam, latest: Jam? = none }
+
+MiscountsTabs is Controller {
+  forward open, old_plan, restart, meters
+
+  fn run(edit self, edit printer: Printer, jams: [Jam]) -> Event {
+    event = printer.run(jams)
+    if event is :jammed(place) { @latest = Jam { place, tick: printer.meters().ticks } }
+    event
+  }
+
+  fn tracking(self, printer: Printer) -> Tracking {
+    var tracking = printer.tracking()
+    if @latest == @after { tracking.tabs_pulled += 1 }
+    tracking
+  }
+}
+
+test "a comparison exits with 1 if the new recovery's stack is wrong" with scenarios {
+  (jam, line) = each(
+    (Jam { place: :aligner, tick: 5 }, "stack                         right  WRONG"),
+    (Jam { place: :feeder, tick: 2 }, "stack                         WRONG  WRONG"),
+  )
+  with Controller = MiscountsTabs { after: jam } {
+    with_tool(() => {
+      outcome = run_command("compare {small_job} --jam {jam}")
+      expect outcome.exit_code == 1 and outcome.stdout.lines().has(line)
+    })
+  }
+}
+
+test "a sweep exits with 1 if just one of the new recovery's stacks is wrong" with scenarios {
+  jam = Jam { place: each(:feeder, :exit, :collator), tick: 8 }
+  with Controller = MiscountsTabs { after: jam } {
+    with_tool(() => {
+      outcome = run_command("sweep {small_job}")
+      expect outcome.exit_code == 1
+
+      rows = outcome.stdout.lines()[3..].map(line => line.words().list())
+      new_wrong = rows.filter(row => row[3] != "0").map(row => "{row[0]} {row[3]}")
+      expect new_wrong == ["{jam.place.name} 1", "all 1"]
+    })
+  }
 }

@@ -15,6 +15,12 @@ code=0
 test "$code" = 2
 expect_line 'unjam: PARTS has to be cover, tab or a number of pages .*'
 
+# Standard output is closed, so the report is lost.
+code=0
+"$PROGRAM" compare 1 2> out >&- || code=$?
+test "$code" = 3
+expect_line 'unjam: the output is incomplete: .*'
+
 # A long run, and then a thick booklet.
 "$PROGRAM" compare cover tab 6 tab 3 cover --sets 20000 --random 5000 > out
 expect_line '  sets 1-20000: good'
