@@ -57,22 +57,84 @@ pub type Job {
   // Its dividers take the tab positions in turn, starting from the first.
   claim every at, leaf in @leaves {
     if leaf.stock is :tab(cut) {
-      cut == @leaves[..at].count(each => each.is_divider()) % @cuts + 1
+      cut == @leaves[..at].count(each => each.stock is :tab(_)) % @cuts + 1
     }
   }
-  claim @dividers == @leaves.count(leaf => leaf.is_divider())
+  claim @dividers == @leaves.count(leaf => leaf.stock is :tab(_))
+
+// What a sheet is made of and how many of its sides are printed. Its page numbers and its tab
+// position are left to Job's claims.
+spec type Material = plain | cover | tab
+spec data Form { material: Material, sides: Int }
+
+spec fn form_of(leaf: Leaf) -> Form {
+  material: Material = match leaf.stock {
+    :plain => :plain
+    :cover => :cover
+    :tab(_) => :tab
+  }
+
+  Form { material, sides: if leaf.back is none { 1 } else { 2 } }
+}
+
+spec fn Job.forms(self) -> [Form] { @leaves.map(leaf => form_of(leaf)) }
+
+spec fn forms_asked_by(part: Part) -> [Form] {
+  match part {
+    :cover => [Form { material: :cover, sides: 2 }]
+    :divider => [Form { material: :tab, sides: 1 }]
+    :body(pages) => range_list(0, (pages + 1) / 2)
+      .map(sheet => Form { material: :plain, sides: min(pages - 2 * sheet, 2) })
+  }
+}
+
+spec fn pages_asked_by(part: Part) -> Int {
+  match part {
+    :cover => 2
+    :divider => 1
+    :body(pages) => pages
+  }
+}
 
 pub fn Job.new(parts: [Part], sets: Count, cuts: Count) -> Job {
+  claim fails == (parts.sum(part => pages_asked_by(part)) > 2_147_483_647)
+  claim if succeeds { result.sets == sets and result.cuts == cuts }
+
+  // Each part has sheets of its own, in the order that they were asked for, and there are no
+  // others.
+  claim if succeeds {
+    result.forms() == parts.flat_map(part => forms_asked_by(part))
+  }
+
+  // No page is lost or added.
+  claim if succeeds { result.pages == parts.sum(part => pages_asked_by(part)) }
+
   var job = Job { sets, cuts }
   pages = parts.sum(part => part.pages())
   if pages > 0 and Count.of(pages) is none { fail TooManyPages {} }
 
-  for part in parts {
-    for _ in 0..part.pages() / 2 { job.add_leaf(part, is_two_sided: true) }
-    if part.pages() % 2 == 1 { job.add_leaf(part, is_two_sided: false) }
+  for at, part in parts {
+    invariant job.forms() == parts[..at].flat_map(done => forms_asked_by(done))
+    invariant job.pages == parts[..at].sum(done => pages_asked_by(done))
+
+    job.add_part(part)
   }
 
   job
+}
+
+fn Job.add_part(edit self, part: Part) {
+  claim @forms() == (old self).forms() + forms_asked_by(part)
+  claim @pages == old @pages + pages_asked_by(part)
+
+  for sheet in 0..part.pages() / 2 {
+    invariant @forms() == (old self).forms() + forms_asked_by(part)[..sheet]
+    invariant @pages == old @pages + 2 * sheet
+
+    @add_leaf(part, is_two_sided: true)
+  }
+
+  if part.pages() % 2 == 1 { @add_leaf(part, is_two_sided: false) }
 }
 
 fn Part.pages(self) -> Int {

@@ -19,3 +19,10 @@ test "dividers go on into a second bank of tabs" {
 test "a booklet whose page numbers don't fit the controller is refused" {
   expect Job([:body(2_147_483_647), :divider], sets: 1, cuts: 5) fails TooManyPages {}
 }
+
+test "two bodies never share a sheet" {
+  job = Job([:body(1), :body(2)], sets: 1, cuts: 5)
+  expect job.leaves.map(leaf => (leaf.front, leaf.back)) == [(1, none), (2, 3)]
+}
+
+test "a part is read as it's written" (part: Part) { expect Part.read("{part}") == part }
