@@ -81,19 +81,54 @@ pub fn first_fault(job: Job, set: Count, papers: [Paper]) -> Fault? {
 pub type Verdict = good | repeat | faulty(Fault)
 pub data Booklet { set: Count, verdict: Verdict }
 
+// Whether these papers, lying on top of the booklets `below`, are rightly described.
+spec fn is_judged_truly(
+  booklet: Booklet,
+  papers: [Paper],
+  leaves: [Leaf],
+  below: [Booklet],
+) -> Bool {
+  is_repeat = below.has(Booklet { set: booklet.set, verdict: :good })
+  is_whole = is_whole_set(papers, leaves, booklet.set)
+  papers.first()?.front?.set == booklet.set and match booklet.verdict {
+    :good => not is_repeat and is_whole
+    :repeat => is_repeat
+    :faulty(_) => not is_repeat and not is_whole
+  }
+}
+
+// What was ordered: one whole copy of each set, in order, and nothing else.
+pub spec fn fills_order(delivered: [List<Paper>], job: Job) -> Bool {
+  delivered.size == job.sets
+    and every at, papers in delivered { is_whole_set(papers, job.leaves, at + 1) }
+}
+
 pub type Stack {
   pub readonly booklets: List<Booklet> = [],
   pub readonly rejected_sheets: Size = 0,  // those in booklets that aren't good
   good_sets: Set<Count> = Set(),
+
+  // Only the verdicts are stored, so the claims keep the paper and what it was compared with.
+  pub readonly delivered: ProofOnly<List<List<Paper>>> = proof_only([]),
+  pub readonly leaves: ProofOnly<List<Leaf>>,
 }
   claim every set: Count {
     @good_sets.has(set) == @booklets.has(Booklet { set, verdict: :good })
   }
+  claim @delivered.size == @booklets.size and every at, booklet in @booklets {
+    is_judged_truly(booklet, @delivered[at], @leaves, @booklets[..at])
+  }
 
-pub fn Stack.new() -> Stack { Stack {} }
+pub fn Stack.new(job: Job) -> Stack {
+  claim result.delivered == [] and result.leaves == job.leaves and result.rejected_sheets == 0
+
+  Stack { leaves: proof_only(job.leaves) }
+}
 
 // A booklet is taken for the set that its first page names.
 pub fn Stack.add(edit self, job: Job, papers: [Paper]) {
+  proved require @leaves == job.leaves
+  claim @delivered == old @delivered + [papers] and @leaves == old @leaves
   claim @booklets.size == (old @booklets).size + 1
   claim @booklets[..@booklets.size - 1] == old @booklets
   claim @booklets.last()?.set == papers.first()?.front?.set
@@ -101,6 +136,9 @@ pub fn Stack.add(edit self, job: Job, papers: [Paper]) {
     (added.verdict is :good)
       == (is_whole_set(papers, job.leaves, added.set) and not (old @good_sets).has(added.set))
   }
+
+  claim @rejected_sheets
+    == old @rejected_sheets + if @booklets.last()?.verdict == :good { 0 } else { papers.size }
 
   set = papers[0].front?.set else panic("the path prints the front of every sheet that it collates")
   verdict: Verdict = if @good_sets.has(set) {
@@ -112,11 +150,25 @@ pub fn Stack.add(edit self, job: Job, papers: [Paper]) {
   }
 
   @booklets.push(Booklet { set, verdict })
+  @delivered = proof_only(@delivered + [papers])
   if verdict is :good { @good_sets.add(set) } else { @rejected_sheets += papers.size }
 }
 
 // Whether this is the stack that was ordered: one good booklet for each set, in order.
 pub fn Stack.is_right(self, job: Job) -> Bool {
+  claim if @leaves == job.leaves { result == fills_order(@delivered, job) }
+
+  // Nobody who gets a booklet from a right stack finds a page missing, doubled or out of place.
+  claim if @leaves == job.leaves and result {
+    every papers in @delivered { pages_seen(papers) == range_list(1, job.pages + 1) }
+  }
+
+  prove every at, papers in @delivered {
+    if is_whole_set(papers, job.leaves, at + 1) { pages_seen(papers) == page_numbers(job.leaves) }
+  } by {
+    whole_set_has_its_pages(papers, job.leaves, at + 1)
+  }
+
   @booklets.size == job.sets
     and every at, booklet in @booklets { booklet.set == at + 1 and booklet.verdict is :good }
 }

@@ -22,8 +22,16 @@ test "each way to spoil a booklet is named" {
   expect fault_after((edit papers) => papers.push(papers[3])) == :extra_sheets
 }
 
+test "of several faults, the one nearest the front is named" {
+  expect fault_after((edit papers) => {
+    papers[1].is_creased = true
+    papers[2].stock = :cover
+    papers.truncate(3)
+  }) == :creased(3)
+}
+
 fn stack_of(booklets: [List<Paper>]) -> Stack {
-  var stack = Stack()
+  var stack = Stack(small_job())
   for papers in booklets { stack.add(small_job(), papers) }
   stack
 }
@@ -44,4 +52,9 @@ test "a set is a repeat only once a good copy has been delivered" {
   expect stack.booklets.map(booklet => booklet.verdict)
     == [:faulty(:ends_before(6)), :good, :repeat]
   expect stack.rejected_sheets == 7
+}
+
+test "a further copy of a delivered set is a repeat, even if it's spoiled" {
+  stack = stack_of([good_set(1), good_set(2), copy good_set(1)[..3]])
+  expect stack.booklets.map(booklet => booklet.verdict) == [:good, :good, :repeat]
 }

@@ -27,7 +27,7 @@ pub data Trial {
 
 pub fn run(job: Job, jams: [Jam], method: Recovery) -> Trial {
   var machine = printer.load(job), schedule = Schedule(jams)
-  var stack = Stack(), stops = List<Stop>()
+  var stack = Stack(job), stops = List<Stop>()
   loop {
     match machine.run(schedule.next_jams()) {
       :delivered(papers) => stack.add(job, papers)
