@@ -3,7 +3,7 @@
 import random
 import ./inspection { Stack }
 import ./job { Job }
-import ./printer { Jam, Meters, Place, Plan, Tick, Tracked }
+import ./printer { Controller, Event, Jam, Meters, Paper, Place, Plan, Tick, Tracked }
 import ./recovery
 
 pub type Recovery = old | new
@@ -25,7 +25,22 @@ pub data Trial {
   meters: Meters,
 }
 
+spec fn booklets_in(event: Event?) -> [List<Paper>] {
+  if event is some(:delivered(papers)) { [papers] } else { [] }
+}
+
 pub fn run(job: Job, jams: [Jam], method: Recovery) -> Trial {
+  // The controller is given this job, and runs it to the end.
+  claim before Controller.open(leaves, sets, cuts) {
+    leaves == job.leaves and sets == job.sets and cuts == job.cuts
+  }
+
+  claim last Controller.run returned :finished
+
+  // Every booklet that comes out is inspected, in order, against this job.
+  claim result.stack.delivered == Controller.run.calls.flat_map(call => booklets_in(call.result))
+  claim result.stack.leaves == job.leaves
+
   var machine = printer.load(job), schedule = Schedule(jams)
   var stack = Stack(job), stops = List<Stop>()
   loop {
@@ -43,6 +58,13 @@ pub fn run(job: Job, jams: [Jam], method: Recovery) -> Trial {
 }
 
 fn recover(edit machine: printer.Printer, job: Job, place: Place, method: Recovery) -> Stop {
+  // The controller restarts once, from the plan that's reported, which is the chosen recovery's.
+  claim Controller.restart.calls.map(call => call.args.plan) == [result.plan]
+  claim if method is :old { last Controller.old_plan returned result.plan }
+  claim if method is :new {
+    last Controller.tracking returned seen and result.plan == recovery.plan(job, seen)
+  }
+
   tracking = machine.tracking()
   plan = match method {
     :old => machine.old_plan(place)
