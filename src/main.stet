@@ -5,6 +5,7 @@
 // output was lost. What the old recovery gets wrong is only reported.
 import cli
 import io
+import ./inspection { fills_order }
 import ./job { Count, Job, Part }
 import ./printer { Jam }
 import ./report
@@ -38,6 +39,10 @@ Jams is cli.Cli { chosen as "--jam PLACE@TICK" }
 data Outcome { text: Text, is_new_right: Bool }
 
 fn compare(job: Job, options: Jams) -> Outcome {
+  claim last trial.run(_, _, method) returned outcome
+    and method is :new
+    and result.is_new_right == fills_order(outcome.stack.delivered, job)
+
   jams = options.chosen + trial.random_jams(job, options.random, options.seed)
   with_old = trial.run(job, jams, :old)
   with_new = trial.run(job, jams, :new)
@@ -48,6 +53,8 @@ fn compare(job: Job, options: Jams) -> Outcome {
 }
 
 fn try_every_jam(job: Job) -> Outcome {
+  claim result.is_new_right == sweep.new_recovery_never_failed(job)
+
   results = sweep.run(job)
   Outcome {
     text: report.sweep_table(job, results),
@@ -62,7 +69,14 @@ fn run(options: Options) -> Outcome {
   }
 }
 
+spec fn is_exit_code_for(outcome: Outcome, code: Int) -> Bool {
+  code == if io.with_stdout failed _ { 3 } else if outcome.is_new_right { 0 } else { 1 }
+}
+
 fn main() -> u8 {
+  claim every compare returned outcome { is_exit_code_for(outcome, result) }
+  claim every try_every_jam returned outcome { is_exit_code_for(outcome, result) }
+
   options = cli.read<Options>("unjam") catch e { return cli.report(e) }
   outcome = run(options) catch job.TooManyPages(_) {
     return cli.report(

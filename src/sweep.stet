@@ -1,6 +1,7 @@
 // Tries every single jam that a job can have. The two runs are the same until the jam, so each
 // recovery gets exactly the same problem.
 
+import ./inspection { fills_order }
 import ./job { Job }
 import ./printer { Jam, Place }
 import ./trial { Trial }
@@ -10,12 +11,29 @@ pub data Score { wrong_stacks: Int = 0, extra_waste: Int = 0 }
 pub data Tally { jams: Int = 0, with_old: Score = Score {}, with_new: Score = Score {} }
 pub data Sweep { by_place: List<(Place, Tally)> = [], total: Tally = Tally {} }
 
+// Whether the new recovery has filled the order in each trial so far that had a jam.
+pub spec fn new_recovery_never_failed(job: Job) -> Bool {
+  every trial.run(_, jams, method) returned outcome {
+    if method is :new and jams.size > 0 and outcome.stops.size > 0 {
+      fills_order(outcome.stack.delivered, job)
+    }
+  }
+}
+
 pub fn run(job: Job) -> Sweep {
+  claim (result.total.with_new.wrong_stacks == 0) == new_recovery_never_failed(job)
+
   clean_waste = trial.run(job, [], :new).wasted_sheets()
   var sweep = Sweep {}
   for place in Place.all {
+    invariant sweep.total.with_new.wrong_stacks >= 0
+    invariant (sweep.total.with_new.wrong_stacks == 0) == new_recovery_never_failed(job)
+
     var tally = Tally {}, jam = Jam { place, tick: 0 }
     loop {
+      invariant sweep.total.with_new.wrong_stacks >= 0
+      invariant (sweep.total.with_new.wrong_stacks == 0) == new_recovery_never_failed(job)
+
       with_new = trial.run(job, [jam], :new)
       stop = with_new.stops.first() else break
       one = Tally {
@@ -36,6 +54,9 @@ pub fn run(job: Job) -> Sweep {
 }
 
 fn score(job: Job, outcome: Trial, clean_waste: Int) -> Score {
+  proved require outcome.stack.leaves == job.leaves
+  claim result.wrong_stacks == if fills_order(outcome.stack.delivered, job) { 0 } else { 1 }
+
   Score {
     wrong_stacks: if outcome.stack.is_right(job) { 0 } else { 1 },
     extra_waste: outcome.wasted_sheets() - clean_waste,
