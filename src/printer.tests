@@ -1,6 +1,7 @@
 // These tests call the real C code.
 
-import ./samples { good_set, image, small_job }
+import ./path_model { PathModel }
+import ./samples { Order, good_set, image, layouts, small_job }
 
 test "with no jam, every set comes out and only the spare tabs are wasted" {
   var printer = load(small_job())
@@ -107,4 +108,86 @@ test "the old recovery is a tab out for the rest of the job once one jams in the
 
 test "the old recovery prints a delivered set again after a jam in the finisher" {
   expect old_stack(:stapler, 17) == [good_set(1), good_set(1), good_set(2)]
+}
+
+// The C controller and the model, which are given the same calls and have to agree after each.
+type Twins { printer: Printer, model: PathModel }
+
+fn Twins.new(job: Job) -> Twins { Twins { printer: load(job), model: PathModel(job) } }
+
+fn Twins.expect_same_reports(self) {
+  expect @printer.tracking() == @model.tracking()
+  expect @printer.meters() == @model.meters()
+}
+
+// Returns true at a jam, and false at the end of the job.
+fn Twins.run_to_jam(edit self, jams: [Jam]) -> Bool {
+  loop {
+    event = @printer.run(jams)
+    expect event == @model.run(jams)
+    @expect_same_reports()
+    if event is not :delivered(_) { return event is :jammed(_) }
+  }
+}
+
+fn Twins.restart(edit self, plan: Plan) {
+  @printer.restart(plan)
+  @model.restart(plan)
+  @expect_same_reports()
+}
+
+test "after any one jam, the controller keeps just the sheets that it's told to" {
+  job = Job(each(layouts), sets: 2, cuts: 3)
+  place = each(Place.all)
+  discards_partial_set = each(false, true)
+  for tick in 0..=30 {  // Each of these jobs is over by then.
+    for kept_in_flight in 0..=7 {
+      var twins = Twins(job)
+      if not twins.run_to_jam([Jam { place, tick }]) { return }
+      before = twins.printer.tracking()
+      if kept_in_flight > before.in_flight.size { break }
+
+      twins.restart(Plan { discards_partial_set, kept_in_flight, resume_at: tick, tabs_to_skip: 1 })
+      expect twins.printer.tracking() == Tracking {
+        ..before,
+        partial_set: if discards_partial_set { [] } else { before.partial_set },
+        in_flight: before.in_flight[..kept_in_flight],
+      }
+
+      expect not twins.run_to_jam([])
+    }
+  }
+}
+
+type UpToNine = Int where 0 <= it <= 9
+
+// A jam some ticks after the one before, and a plan that needn't make sense.
+data Mishap {
+  place: Place,
+  delay: UpToNine,
+  discards_partial_set: Bool,
+  kept_in_flight: UpToNine,
+  sheets_back: UpToNine,
+  tabs_to_skip: UpToNine,
+}
+
+test "the controller reports and does what the model does, whatever the jams and plans" (
+  order: Order,
+  mishaps: List<Mishap>,
+) {
+  var twins = Twins(order.job())
+  for mishap in mishaps {
+    jam = Jam { place: mishap.place, tick: twins.model.meters().ticks + mishap.delay }
+    if not twins.run_to_jam([jam]) { return }
+
+    latest = twins.model.tracking().in_flight.last()?.serial else 0
+    twins.restart(Plan {
+      discards_partial_set: mishap.discards_partial_set,
+      kept_in_flight: mishap.kept_in_flight,
+      resume_at: max(latest + 1 - mishap.sheets_back, 0),
+      tabs_to_skip: mishap.tabs_to_skip,
+    })
+  }
+
+  expect not twins.run_to_jam([])
 }

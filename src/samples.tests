@@ -1,6 +1,6 @@
-// A job that several modules test with.
+// Jobs that several modules test with.
 
-import ./job { Count, Job }
+import ./job { Count, Job, Part }
 import ./printer { Image, Paper }
 
 pub fn small_job() -> Job { Job([:cover, :divider, :body(3)], sets: 2, cuts: 3) }
@@ -14,4 +14,32 @@ pub fn good_set(set: Count) -> List<Paper> {
     Paper { stock: :plain, front: image(set, 4), back: image(set, 5) },
     Paper { stock: :plain, front: image(set, 6), back: none },
   ]
+}
+
+pub const layouts: List<List<Part>> = [
+  [:body(1)],
+  [:divider],
+  [:cover, :body(3), :cover],
+  [:cover, :divider, :body(3), :divider, :cover],
+  [:divider, :divider, :body(2), :divider, :divider],
+]
+
+// Small numbers make jams fall close together, and on each other's reprints.
+pub type Few = Int where 1 <= it <= 7
+pub type EarlyTick = Int where 0 <= it <= 60
+pub type SmallPart = cover | divider | body(Few)
+
+fn SmallPart.part(self) -> Part {
+  match self {
+    :cover => :cover
+    :divider => :divider
+    :body(pages) => :body(pages)
+  }
+}
+
+// What a test generates a job from.
+pub data Order { first: SmallPart, rest: List<SmallPart>, sets: Few, cuts: Few }
+
+pub fn Order.job(self) -> Job {
+  Job([@first.part()] + @rest.map(part => part.part()), @sets, @cuts)
 }

@@ -1,7 +1,6 @@
 // These tests run whole jobs through the real C paper path.
 
-import ./job { Part }
-import ./samples { small_job }
+import ./samples { EarlyTick, Order, layouts, small_job }
 
 fn expect_rules_kept(job: Job, jams: [Jam]) {
   trial = run(job, jams, :new)
@@ -19,14 +18,6 @@ fn expect_stock_adds_up(job: Job, trial: Trial) {
     == good * job.leaves.size + trial.wasted_sheets()
 }
 
-const layouts: List<List<Part>> = [
-  [:body(1)],
-  [:divider],
-  [:cover, :body(3), :cover],
-  [:cover, :divider, :body(3), :divider, :cover],
-  [:divider, :divider, :body(2), :divider, :divider],
-]
-
 test "the new recovery gets over every pair of jams in some small jobs" {
   set_time_limit(120s)
   job = Job(each(layouts), sets: 2, cuts: 3)
@@ -39,27 +30,11 @@ test "the new recovery gets over every pair of jams in some small jobs" {
   }
 }
 
-// Small numbers make jams fall close together, and on each other's reprints.
-type Few = Int where 1 <= it <= 7
-type EarlyTick = Int where 0 <= it <= 60
-type SmallPart = cover | divider | body(Few)
-
-fn SmallPart.part(self) -> Part {
-  match self {
-    :cover => :cover
-    :divider => :divider
-    :body(pages) => :body(pages)
-  }
-}
-
 test "the new recovery gets over any jams, and both account for all their stock" (
-  first: SmallPart,
-  rest: List<SmallPart>,
-  sets: Few,
-  cuts: Few,
+  order: Order,
   hits: List<(Place, EarlyTick)>,
 ) {
-  job = Job([first.part()] + rest.map(part => part.part()), sets, cuts)
+  job = order.job()
   jams = hits.map(((place, tick)) => Jam { place, tick })
   expect_rules_kept(job, jams)
   expect_stock_adds_up(job, run(job, jams, :old))

@@ -1,0 +1,198 @@
+// A slow, plain paper path, which says what the C controller should report and do. Where the C
+// code shifts stations and keeps counters, this lists every sheet that was ever pulled, and works
+// out each report from that list. Keep it apart from the code that it checks.
+
+import ./job { Job, Stock }
+import ./printer { Event, Image, Jam, Meters, Paper, Place, Plan, SheetCounts, Tracked, Tracking }
+
+const staple_ticks = 3
+
+type Location = engine | collator | stapler | stack | bin
+
+// A sheet with no serial is bound for the purge tray.
+data Sheet { stock: Stock, serial: Int?, pulled_at: Int, at: Location, is_creased: Bool = false }
+
+pub type PathModel {
+  job: Job,
+  sheets: List<Sheet> = [],  // in the order that they were pulled
+  tick: Size = 0,
+  next_serial: Int = 0,
+  tabs_to_skip: Int = 0,
+  stapled_at: Int = 0,
+  sets_delivered: Size = 0,
+}
+
+pub fn PathModel.new(job: Job) -> PathModel { PathModel { job } }
+
+pub fn PathModel.run(edit self, jams: [Jam]) -> Event {
+  while @has_more_to_feed() or @sheets.any(sheet => sheet.at is :engine | :collator | :stapler) {
+    for jam in jams {
+      if jam.tick <= @tick and @try_to_jam(jam.place) { return :jammed(jam.place) }
+    }
+
+    if @step() is some(papers) { return :delivered(papers) }
+  }
+
+  :finished
+}
+
+pub fn PathModel.restart(edit self, plan: Plan) {
+  if plan.discards_partial_set { @move_all(:collator, :bin) }
+  var kept = 0
+  for edit sheet in @sheets {
+    if sheet.at is :engine and sheet.serial is not none {
+      if kept < plan.kept_in_flight { kept += 1 } else { sheet.serial = none }
+    }
+  }
+
+  @next_serial = plan.resume_at
+  @tabs_to_skip = plan.tabs_to_skip
+}
+
+pub fn PathModel.tracking(self) -> Tracking {
+  Tracking {
+    sets_delivered: @sets_delivered,
+    is_stapling: @has_paper_in(:stapler),
+    partial_set: @tracked_in(:collator),
+    in_flight: @tracked_in(:engine),
+    tabs_pulled: @meters().pulled.tabs,
+  }
+}
+
+pub fn PathModel.meters(self) -> Meters {
+  Meters {
+    ticks: @tick,
+    pulled: count_stock(@sheets.map(sheet => sheet.stock)),
+    wasted: count_stock(@sheets.filter(sheet => sheet.at is :bin).map(sheet => sheet.stock)),
+  }
+}
+
+pub fn count_stock(stocks: [Stock]) -> SheetCounts {
+  SheetCounts {
+    plain: stocks.count(stock => stock is :plain),
+    covers: stocks.count(stock => stock is :cover),
+    tabs: stocks.count(stock => stock is :tab(_)),
+  }
+}
+
+// Returns the set that reaches the stack in this tick, if one does.
+fn PathModel.step(edit self) -> List<Paper>? {
+  leaving = @sheet_at(:bridge)
+  @tick += 1
+
+  ends_a_set = leaving is some(at)
+    and @sheets[at].serial is some(serial)
+    and (serial + 1) % @job.leaves.size == 0
+
+  var delivered: List<Paper>? = none
+  if @has_paper_in(:stapler) and (@tick >= @stapled_at or ends_a_set) {
+    delivered = @tracked_in(:stapler).map(sheet => sheet.paper)
+    @move_all(:stapler, :stack)
+    @sets_delivered += 1
+  }
+
+  if leaving is some(at) {
+    @sheets[at].at = if @sheets[at].serial is none { :bin } else { :collator }
+  }
+
+  if ends_a_set {
+    @move_all(:collator, :stapler)
+    @stapled_at = @tick + staple_ticks
+  }
+
+  @feed()
+  if not @has_more_to_feed() and not @has_paper_in(:engine) { @move_all(:collator, :bin) }
+  delivered
+}
+
+fn PathModel.feed(edit self) {
+  to_come = @rest_of_set()
+  if to_come.is_empty() or to_come[0] is :tab(_) {
+    if @tabs_to_skip > 0 {
+      @tabs_to_skip -= 1
+      @pull(@top_tab(), serial: none)
+      return
+    }
+  }
+
+  stock = to_come.first() else return
+  @pull(if stock is :tab(_) { @top_tab() } else { stock }, serial: @next_serial)
+  @next_serial += 1
+
+  // After a set's last divider, the positions that the set doesn't use are purged.
+  if stock is :tab(cut) and count_stock(to_come).tabs == 1 { @tabs_to_skip = @job.cuts - cut }
+}
+
+// The stock that's still to be fed for the current set. It's empty once the job is all fed.
+fn PathModel.rest_of_set(self) -> List<Stock> {
+  if @next_serial >= @job.sets * @job.leaves.size { return [] }
+  @job.leaves[@next_serial % @job.leaves.size..].map(leaf => leaf.stock)
+}
+
+fn PathModel.has_more_to_feed(self) -> Bool { not @rest_of_set().is_empty() or @tabs_to_skip > 0 }
+
+fn PathModel.top_tab(self) -> Stock {
+  previous = @sheets.last_where(sheet => sheet.stock is :tab(_))?.stock
+  if previous is some(:tab(cut)) and cut < @job.cuts { :tab(cut + 1) } else { :tab(1) }
+}
+
+fn PathModel.pull(edit self, stock: Stock, serial: Int?) {
+  @sheets.push(Sheet { stock, serial, pulled_at: @tick, at: :engine })
+}
+
+// Returns false if there's no paper there.
+fn PathModel.try_to_jam(edit self, place: Place) -> Bool {
+  match place {
+    :stapler => {
+      if not @has_paper_in(:stapler) { return false }
+      @move_all(:stapler, :bin)
+    }
+    :collator => {
+      top = @sheets.find_last_where(sheet => sheet.at is :collator) else return false
+      @sheets[top].is_creased = true
+    }
+    else => {
+      at = @sheet_at(place) else return false
+      @sheets[at].at = :bin
+    }
+  }
+
+  true
+}
+
+fn PathModel.sheet_at(self, station: Place) -> Int? {
+  @sheets.find_where(sheet => sheet.at is :engine and @tick - sheet.pulled_at == Int(station))
+}
+
+fn PathModel.has_paper_in(self, location: Location) -> Bool {
+  @sheets.any(sheet => sheet.at == location)
+}
+
+fn PathModel.move_all(edit self, from: Location, to: Location) {
+  for edit sheet in @sheets {
+    if sheet.at == from { sheet.at = to }
+  }
+}
+
+fn PathModel.tracked_in(self, location: Location) -> List<Tracked> {
+  @sheets.filter(sheet => sheet.at == location).filter_map(sheet => @tracked(sheet))
+}
+
+fn PathModel.tracked(self, sheet: Sheet) -> Tracked? {
+  serial = try sheet.serial
+  leaf = @job.leaves[serial % @job.leaves.size]
+  set = serial / @job.leaves.size + 1
+  traveled = @tick - sheet.pulled_at
+  paper = Paper {
+    stock: sheet.stock,
+    front: if traveled >= Int(Place.front) { Image { set, page: leaf.front } } else { none },
+    back: if traveled >= Int(Place.back) {
+      leaf.back.map(page => Image { set, page })
+    } else {
+      none
+    },
+    is_creased: sheet.is_creased,
+  }
+
+  Tracked { serial, paper }
+}
