@@ -67,6 +67,13 @@ pub fn PathModel.meters(self) -> Meters {
   }
 }
 
+// The sheets in flight that have already passed this place.
+pub fn PathModel.in_flight_past(self, place: Place) -> List<Tracked> {
+  @sheets
+    .filter(sheet => sheet.at is :engine and @tick - sheet.pulled_at > Int(place))
+    .filter_map(sheet => @tracked(sheet))
+}
+
 pub fn count_stock(stocks: [Stock]) -> SheetCounts {
   SheetCounts {
     plain: stocks.count(stock => stock is :plain),

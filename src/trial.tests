@@ -1,5 +1,7 @@
 // These tests run whole jobs through the real C paper path.
 
+import ./path_model { PathModel, count_stock }
+import ./printer { Tracking }
 import ./samples { EarlyTick, Order, layouts, small_job }
 
 fn expect_rules_kept(job: Job, jams: [Jam]) {
@@ -9,6 +11,13 @@ fn expect_rules_kept(job: Job, jams: [Jam]) {
   expect trial.stops.size + trial.missed.size == jams.size
   expect trial.meters.pulled.tabs % job.cuts == 0  // The next job starts on a fresh bank.
   expect_stock_adds_up(job, trial)
+
+  // Of each kind of stock, what isn't in the ordered sets is waste.
+  per_set = count_stock(job.leaves.map(leaf => leaf.stock))
+  Meters { pulled, wasted, .. } = trial.meters
+  expect wasted.plain == pulled.plain - job.sets * per_set.plain
+  expect wasted.covers == pulled.covers - job.sets * per_set.covers
+  expect wasted.tabs == pulled.tabs - job.sets * per_set.tabs
 }
 
 fn expect_stock_adds_up(job: Job, trial: Trial) {
@@ -38,6 +47,72 @@ test "the new recovery gets over any jams, and both account for all their stock"
   jams = hits.map(((place, tick)) => Jam { place, tick })
   expect_rules_kept(job, jams)
   expect_stock_adds_up(job, run(job, jams, :old))
+}
+
+// Gives the model the same jams and the trial's plans, and expects it to see what the trial
+// reports.
+fn expect_model_agrees(job: Job, jams: [Jam], method: Recovery) {
+  trial = run(job, jams, method)
+  var model = PathModel(job), waiting = jams.sorted_by(jam => (Int(jam.place), jam.tick))
+  var stops = copy trial.stops, delivered = List<Paper>()
+  loop {
+    match model.run(waiting) {
+      :delivered(papers) => delivered.extend(papers)
+      :jammed(place) => {
+        waiting.remove(waiting.find_where(jam => jam.place == place) else panic("it was asked for"))
+        stop = stops.remove(0)
+        found = model.tracking()
+        expect stop.jam == Jam { place, tick: model.meters().ticks }
+        expect stop.sets_delivered == found.sets_delivered
+        expect stop.collated == found.partial_set.size and stop.in_flight == found.in_flight.size
+
+        ahead = model.in_flight_past(place)
+        model.restart(stop.plan)
+        if method is :new {
+          expect_good_sheets_kept(place, ahead, found, model.tracking())
+        }
+      }
+      :finished => break
+    }
+  }
+
+  expect stops.is_empty() and trial.missed == waiting.sorted_by(jam => jam.tick)
+  expect trial.meters == model.meters()
+
+  Meters { pulled, wasted, .. } = trial.meters
+  in_stack = count_stock(delivered.map(paper => paper.stock))
+  expect wasted.plain == pulled.plain - in_stack.plain
+  expect wasted.covers == pulled.covers - in_stack.covers
+  expect wasted.tabs == pulled.tabs - in_stack.tabs
+}
+
+// This goes by where the jam was, which the new recovery is never told.
+fn expect_good_sheets_kept(place: Place, ahead: [Tracked], before: Tracking, after: Tracking) {
+  expect after.in_flight.first_items(ahead.size) == ahead
+  if place is not :collator | :stapler { expect after.partial_set == before.partial_set }
+}
+
+test "the model sees the same stops and waste of each stock, and no good sheet thrown away" (
+  order: Order,
+  hits: List<(Place, EarlyTick)>,
+) {
+  jams = hits.map(((place, tick)) => Jam { place, tick })
+  for method in Recovery.all { expect_model_agrees(order.job(), jams, method) }
+}
+
+test "the model agrees about every single jam in some small jobs" {
+  job = Job(each(layouts), sets: 3, cuts: 3)
+  method = each(Recovery.all)
+  for tick in 0..=run(job, [], :new).meters.ticks {
+    for place in Place.all { expect_model_agrees(job, [Jam { place, tick }], method) }
+  }
+}
+
+test "a jam that only takes a spare tab costs nothing more" {
+  // The first set's two spare tabs are fed at ticks 6 and 7, just before the second set's divider.
+  place = each(Place.all[..7])
+  trial = run(small_job(), [Jam { place, tick: each(6, 7) + Int(place) }], :new)
+  expect trial.stops.size == 1 and trial.meters == run(small_job(), [], :new).meters
 }
 
 test "after one jam, the new recovery wastes no more than the old one does to make a right stack" {
