@@ -1,4 +1,4 @@
-import ./samples { good_set, image, small_job }
+import ./samples { good_set, image, small_job, stack_of }
 
 fn fault_after(damage: fn(edit List<Paper>)) -> Fault? {
   var papers = good_set(1)
@@ -28,12 +28,6 @@ test "of several faults, the one nearest the front is named" {
     papers[2].stock = :cover
     papers.truncate(3)
   }) == :creased(3)
-}
-
-fn stack_of(booklets: [List<Paper>]) -> Stack {
-  var stack = Stack(small_job())
-  for papers in booklets { stack.add(small_job(), papers) }
-  stack
 }
 
 type SetNumber = Int where 1 <= it <= 3

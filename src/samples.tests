@@ -1,5 +1,6 @@
 // Jobs that several modules test with.
 
+import ./inspection { Stack }
 import ./job { Count, Job, Part }
 import ./printer { Image, Paper }
 
@@ -14,6 +15,12 @@ pub fn good_set(set: Count) -> List<Paper> {
     Paper { stock: :plain, front: image(set, 4), back: image(set, 5) },
     Paper { stock: :plain, front: image(set, 6), back: none },
   ]
+}
+
+pub fn stack_of(booklets: [List<Paper>]) -> Stack {
+  var stack = Stack(small_job())
+  for papers in booklets { stack.add(small_job(), papers) }
+  stack
 }
 
 pub const layouts: List<List<Part>> = [

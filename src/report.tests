@@ -1,0 +1,107 @@
+import ./printer { Jam, Meters, Paper, Plan, SheetCounts }
+import ./samples { good_set, small_job, stack_of }
+
+table Damage | shown_as: Str {
+  unharmed   | "good"
+  creased    | "FAULTY, page 4 is creased"
+  cut_short  | "FAULTY, it ends before page 6"
+  too_long   | "FAULTY, it goes on after its last page"
+  blank_back | "FAULTY, a blank side is where page 5 should be"
+  no_cover   | "FAULTY, page 1 is on plain paper, not cover stock"
+}
+
+fn damaged_set(set: Count, damage: Damage) -> List<Paper> {
+  var papers = good_set(set)
+  match damage {
+    :unharmed => {}
+    :creased => papers[2].is_creased = true
+    :cut_short => papers.truncate(3)
+    :too_long => papers.push(papers[3])
+    :blank_back => papers[2].back = none
+    :no_cover => papers[0].stock = :plain
+  }
+
+  papers
+}
+
+// Reads the lines as a user would, and gives each booklet its own set and verdict.
+fn read_back(lines: Str) -> List<(Int, Text)> {
+  var booklets = List<(Int, Text)>()
+  for line in lines.lines() {
+    (label, some(verdict)) = line.cut_text(": ") else panic("a line has no verdict")
+    (_, some(sets)) = label.cut_last(' ') else panic("a line has no set")
+    ends = sets.split('-').filter_map(number => number.to_int())
+    for set in ends[0]..=ends[ends.size - 1] { booklets.push((set, verdict)) }
+  }
+
+  booklets
+}
+
+type SetNumber = Int where 1 <= it <= 4
+
+test "each booklet is shown with its own verdict, however the lines are shared" (
+  booklets: List<(SetNumber, Damage)>,
+) {
+  var expected = List<(Int, Text)>()
+  for at, (set, damage) in booklets {
+    is_repeat = booklets[..at].has((set, :unharmed))
+    expected.push((set, if is_repeat { "REPEAT, already delivered" } else { damage.shown_as }))
+  }
+
+  stack = stack_of(booklets.map(((set, damage)) => damaged_set(set, damage)))
+  expect read_back(stack_lines(stack)) == expected
+}
+
+test "a range of sets hides neither a bad booklet nor a missing one" {
+  stack = stack_of([good_set(1), good_set(2), damaged_set(3, :creased), good_set(4), good_set(6)])
+  expect stack_lines(stack).lines()
+    == ["  sets 1-2: good", "  set 3: FAULTY, page 4 is creased", "  set 4: good", "  set 6: good"]
+}
+
+fn trial_with(booklets: [List<Paper>], wasted: SheetCounts) -> Trial {
+  meters = Meters { ticks: 0, pulled: SheetCounts {}, wasted }
+  Trial { stops: [], missed: [], stack: stack_of(booklets), meters }
+}
+
+test "each figure is in its own row and column" {
+  short = damaged_set(1, :cut_short)
+  with_old = trial_with([short, short, short, good_set(1), good_set(1), good_set(1)], SheetCounts {
+    plain: 100,
+    covers: 200,
+    tabs: 400,
+  })
+
+  with_new = trial_with([good_set(1), good_set(2)], SheetCounts { plain: 10, covers: 20, tabs: 40 })
+  expect totals(small_job(), with_old, with_new) == """
+                                    old    new
+    stack                         WRONG  right
+      good sets                     1/2    2/2
+      faulty                          3      0
+      repeated                        2      0
+    wasted sheets                   717     70
+      plain                         100     10
+      covers                        200     20
+      tabs                          400     40
+      in faulty or repeated sets     17      0
+
+    """
+}
+
+test "a plan is told by its steps that do something" {
+  (discards_partial_set, collated, kept_in_flight, resume_at, tabs_to_skip, line) = each(
+    (true, 3, 0, 4, 2, "discard a partial set of 3, purge 2, skip 2 tabs, resume at set 2 page 1"),
+    (true, 0, 1, 1, 1, "keep 1, purge 1, skip 1 tab, resume at set 1 page 3"),
+    (false, 1, 2, 7, 0, "keep 2, resume at set 2 page 6"),
+    (false, 2, 2, 8, 0, "keep 2, nothing left to print"),
+  )
+  stop = Stop {
+    jam: Jam { place: :feeder, tick: 0 },
+    sets_delivered: 0,
+    collated,
+    in_flight: 2,
+    half_printed: 0,
+    plan: Plan { discards_partial_set, kept_in_flight, resume_at, tabs_to_skip },
+  }
+
+  expect plan_line(small_job(), stop) == line
+}
