@@ -96,6 +96,36 @@ test "a sweep adds up every single jam" with scenarios {
   })
 }
 
+// This is README.md's example, which has spare tabs, and the default sets and cuts.
+test "a sweep leaves out the waste that a clean run has too" with scenarios {
+  stdout = """
+    3 sets of 15 pages on 9 sheets, with 2 dividers on 5-cut tabs
+
+    place     jams  old wrong  new wrong  old waste  new waste
+    feeder      36         14          0        498         51
+    aligner     36          0          0        274         91
+    front       36          0          0        269        124
+    inverter    36          0          0        262        154
+    back        36          0          0        254        176
+    exit        36          0          0        245        199
+    bridge      36         27          0        497        222
+    collator    30         13          0        555        375
+    stapler      9          3          0        196        160
+    all        291         57          0       3050       1552
+
+    """
+  with_tool(() => {
+    expect run_command("sweep cover tab 6 tab 3 cover") == CommandResult { stdout }
+  })
+}
+
+test "both commands take the sets and the cuts" with scenarios {
+  with_tool(() => {
+    text = run_command("{each("compare", "sweep")} tab --sets 2 --cuts 4").stdout
+    expect text.starts_with("2 sets of 1 page on 1 sheet, with 1 divider on 4-cut tabs\n")
+  })
+}
+
 test "a bad command line is refused" with scenarios {
   (arguments, message) = each(
     ("compare", "too few arguments"),

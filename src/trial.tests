@@ -136,6 +136,17 @@ test "jams may come in any order, twice over, or too late" {
   expect trial.missed == [late]
 }
 
+test "jams that meet no paper are listed by their ticks" {
+  late = [Jam { place: :exit, tick: 100 }, Jam { place: :feeder, tick: 200 }]
+  expect run(small_job(), late.reversed(), :new).missed == late
+}
+
+test "random jams reach every place, and every tick of a clean run" {
+  jams = random_jams(small_job(), 500, seed: 1)
+  expect Set.of(jams.map(jam => jam.place)) == Set.of(Place.all)
+  expect Set.of(jams.map(jam => Int(jam.tick))) == Set.of(List.filled_by(20, at => at + 1))
+}
+
 test "a sheet is half printed only if it has a back to come" {
   // At tick 4 the cover is in the inverter, and the divider has just had its one side printed.
   stop = run(small_job(), [Jam { place: :feeder, tick: 4 }], :new).stops[0]
