@@ -44,6 +44,7 @@ pub fn plan(job: Job, tracking: Tracking) -> Plan {
   }
 
   claim result.resume_at == first_owed(job, tracking) + kept_by(result, tracking).size
+  claim result.kept_in_flight <= tracking.in_flight.size
 
   // Each divider that's still to be fed lands on its own tab position.
   claim tabs_line_up(

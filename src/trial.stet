@@ -41,6 +41,11 @@ pub fn run(job: Job, jams: [Jam], method: Recovery) -> Trial {
   claim result.stack.delivered == Controller.run.calls.flat_map(call => booklets_in(call.result))
   claim result.stack.leaves == job.leaves
 
+  // Each jam is recovered from, by the recovery that was asked for.
+  claim recover.calls.size == Controller.run.calls.count(call => call.result is some(:jammed(_)))
+  claim before recover(_, for_job, _, chosen) { for_job == job and chosen == method }
+  claim never uses Controller.restart except [recover]
+
   var machine = printer.load(job), schedule = Schedule(jams)
   var stack = Stack(job), stops = List<Stop>()
   loop {
