@@ -114,6 +114,7 @@ pub fn Job.new(parts: [Part], sets: Count, cuts: Count) -> Job {
   if pages > 0 and Count.of(pages) is none { fail TooManyPages {} }
 
   for at, part in parts {
+    // The job so far is what the parts so far ask for.
     invariant job.forms() == parts[..at].flat_map(done => forms_asked_by(done))
     invariant job.pages == parts[..at].sum(done => pages_asked_by(done))
 

@@ -26,9 +26,6 @@ pub fn run(job: Job) -> Sweep {
   clean_waste = trial.run(job, [], :new).wasted_sheets()
   var sweep = Sweep {}
   for place in Place.all {
-    invariant sweep.total.with_new.wrong_stacks >= 0
-    invariant (sweep.total.with_new.wrong_stacks == 0) == new_recovery_never_failed(job)
-
     var tally = Tally {}, jam = Jam { place, tick: 0 }
     loop {
       invariant sweep.total.with_new.wrong_stacks >= 0
