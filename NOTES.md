@@ -33,5 +33,7 @@ These are about the new recovery. Where the old one breaks the first three, the 
 - A sheet keeps the page that it was fed for, so one that's behind a gap is purged even if it's blank.
 - A booklet counts as the set that its first page names, and only its first fault is shown. Faulty
   and repeated booklets count as waste, and so does a partial set that's left when the job ends.
+- Lost output exits with 3 even if the new recovery's stack is wrong. A reader that closes the pipe
+  ends the command with 141.
 - Sets, cuts and a booklet's pages each go up to 2,147,483,647, the most that the C controller's int
   holds. A job that's too large for memory ends the program with an error.

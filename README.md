@@ -75,7 +75,13 @@ new recovery's stack is wrong, 2 for a bad command line, and 3 if output was los
 
 ## What's proved
 
-Whatever the tracking reports, the new recovery's plan (src/recovery.stet) keeps these rules:
+The proofs are about calls that return. They don't rule out a panic, or a run that never ends.
+
+**The layout** (src/job.stet). A job has just the sheets that its parts ask for, in order, on their
+stock and with their sides, and each part starts a new sheet. Its pages are numbered once each, and
+its dividers take the tab positions in turn. It's refused exactly when it has too many pages.
+
+**The plan** (src/recovery.stet). Whatever the tracking reports, the new recovery keeps these rules:
 
 - The sheets that it keeps, followed by those that it reprints, carry on from the last whole set in
   order, with no gap and no repeat. None that it keeps is creased or on the wrong stock.
@@ -85,12 +91,31 @@ Whatever the tracking reports, the new recovery's plan (src/recovery.stet) keeps
 - It discards a partial set only for a bad or misplaced sheet, purges only from the first sheet that
   can't come next, and never skips a whole bank of tabs.
 
-The inspection (src/inspection.stet) calls a booklet good exactly when its sheets match the job's,
-uncreased, and its set has no good copy yet. Such a booklet has each page exactly once and in order.
+Each jam is answered by the chosen recovery's plan, which reaches the controller unchanged
+(src/trial.stet). These proofs take the tracking at its word, and stop where the C code begins.
+
+**The inspection** (src/inspection.stet). Every booklet that the controller delivers is inspected.
+It's a repeat exactly when its set already has a good copy. Otherwise it's good if its sheets match
+the job's, uncreased, and faulty if they don't. A stack is right exactly when its paper is one whole
+copy of each set, in order, and nothing else. Each booklet then has each page once and in order.
+
+**The exit code** (src/main.stet, src/sweep.stet). Once a job has run, the command exits with 3 if
+printing fails. Otherwise it exits with 0 if the new recovery's stack is right, and with 1 if it
+isn't. For `sweep`, that covers each jam that it tried. That it tries them all is only tested.
 
 ## What's only tested
 
-Nothing is proved about the C code. That it tracks sheets truly and carries out a plan, and so that
-the finished stack is right, is tested on every pair of jams in five small jobs, on generated jobs
-and jams, and on large runs. The command also inspects the stack on every run. Turning parts into
-sheets, the verdict on a whole stack, the waste counts and the report are only tested too.
+Nothing is proved about the C code, so neither is it proved that the finished stack is right. That's
+checked on every run, by the inspection. These are tested:
+
+- The controller's deliveries, tracking and meters match those of a plain model of the paper path
+  (src/path_model.tests), after every event and restart. That's tried on every single jam in five
+  small jobs, with any number of sheets kept, and on generated jobs, jams and plans.
+- The new recovery's stack is right after every pair of jams in those jobs, on generated jobs and
+  jams, and on large runs.
+- The waste of each kind of stock adds up under both recoveries, and the new one keeps the good
+  sheets ahead of a jam. That's tried on the single jams and on generated ones.
+- The report shows each booklet with its own verdict, and each figure in its own row.
+
+Reading the command line, when the jams happen, which fault is named, the sweep's table and the old
+recovery's decisions are only tested too.
