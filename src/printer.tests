@@ -110,6 +110,11 @@ test "the old recovery prints a delivered set again after a jam in the finisher"
   expect old_stack(:stapler, 17) == [good_set(1), good_set(1), good_set(2)]
 }
 
+test "the old recovery doesn't print the stapler's set again after a jam in the collator" {
+  // At tick 12 the first set is being stapled, and the second set's cover is in the collator.
+  expect old_stack(:collator, 12) == [good_set(1), good_set(2)]
+}
+
 // The C controller and the model, which are given the same calls and have to agree after each.
 type Twins { printer: Printer, model: PathModel }
 
