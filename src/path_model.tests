@@ -74,6 +74,18 @@ pub fn PathModel.in_flight_past(self, place: Place) -> List<Tracked> {
     .filter_map(sheet => @tracked(sheet))
 }
 
+// Whether the jam that has just happened is in one of the old recovery's three blind spots, as
+// README.md gives them.
+pub fn PathModel.is_blind_spot(self, jammed_at: Place) -> Bool {
+  lost = @sheets.first_where(sheet => @tick - sheet.pulled_at == Int(jammed_at))
+  match jammed_at {
+    :bridge => lost?.serial is not none
+    :feeder => lost?.stock is some(:tab(_))
+    :collator | :stapler => not @has_paper_in(:stapler) and @sets_delivered % 2 == 1
+    else => false
+  }
+}
+
 pub fn count_stock(stocks: [Stock]) -> SheetCounts {
   SheetCounts {
     plain: stocks.count(stock => stock is :plain),

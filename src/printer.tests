@@ -1,5 +1,6 @@
 // These tests call the real C code.
 
+import ./inspection { Stack }
 import ./path_model { PathModel }
 import ./samples { Order, good_set, image, layouts, small_job }
 
@@ -116,9 +117,11 @@ test "the old recovery doesn't print the stapler's set again after a jam in the 
 }
 
 // The C controller and the model, which are given the same calls and have to agree after each.
-type Twins { printer: Printer, model: PathModel }
+type Twins { job: Job, printer: Printer, model: PathModel, stack: Stack }
 
-fn Twins.new(job: Job) -> Twins { Twins { printer: load(job), model: PathModel(job) } }
+fn Twins.new(job: Job) -> Twins {
+  Twins { job, printer: load(job), model: PathModel(job), stack: Stack(job) }
+}
 
 fn Twins.expect_same_reports(self) {
   expect @printer.tracking() == @model.tracking()
@@ -131,7 +134,8 @@ fn Twins.run_to_jam(edit self, jams: [Jam]) -> Bool {
     event = @printer.run(jams)
     expect event == @model.run(jams)
     @expect_same_reports()
-    if event is not :delivered(_) { return event is :jammed(_) }
+    :delivered(papers) = event else return event is :jammed(_)
+    @stack.add(@job, papers)
   }
 }
 
@@ -195,4 +199,51 @@ test "the controller reports and does what the model does, whatever the jams and
   }
 
   expect not twins.run_to_jam([])
+}
+
+// Looks ahead on a copy of the model.
+fn Twins.would_hit_blind_spot(self, jam: Jam) -> Bool {
+  var model = copy @model
+  loop {
+    match model.run([jam]) {
+      :delivered(_) => {}
+      :jammed(place) => return model.is_blind_spot(place)
+      :finished => return false
+    }
+  }
+}
+
+// The jam is left out if it would hit a blind spot.
+fn Twins.jam_old_recovery(edit self, jam: Jam) {
+  if not @would_hit_blind_spot(jam) and @run_to_jam([jam]) {
+    plan = @printer.old_plan(jam.place)
+    @restart(plan)
+  }
+}
+
+fn Twins.expect_right_stack(edit self) {
+  expect not @run_to_jam([])
+  expect @stack.is_right(@job)
+}
+
+test "the old recovery gets over every single jam that's outside its blind spots" {
+  job = Job(each(layouts), sets: 4, cuts: 3)
+  place = each(Place.all)
+  for tick in 0..=40 {  // Each of these jobs is over by then.
+    var twins = Twins(job)
+    twins.jam_old_recovery(Jam { place, tick })
+    twins.expect_right_stack()
+  }
+}
+
+test "the old recovery gets over any jams that are outside its blind spots" (
+  order: Order,
+  hits: List<(Place, UpToNine)>,
+) {
+  var twins = Twins(order.job())
+  for (place, delay) in hits {
+    twins.jam_old_recovery(Jam { place, tick: twins.model.meters().ticks + delay })
+  }
+
+  twins.expect_right_stack()
 }
