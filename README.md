@@ -64,9 +64,9 @@ the sheets wasted beyond a clean run's. Its time grows with the square of the jo
     back        36          0          0        254        176
     exit        36          0          0        245        199
     bridge      36         27          0        497        222
-    collator    30         13          0        555        375
+    collator    30          9          0        483        375
     stapler      9          3          0        196        160
-    all        291         57          0       3050       1552
+    all        291         53          0       2978       1552
 
 The old recovery was written for this comparison, with three blind spots that legacy/resume.c marks.
 It loses a sheet that jams on the bridge, miscounts a tab that jams in the feeder, and remembers only

@@ -12,6 +12,12 @@ static int holds_tab(const struct path *p, int at)
     return p->station[at].present && p->station[at].tray == TRAY_TAB;
 }
 
+/* The number of the set that ends this pile, which mustn't be empty. */
+static long long set_in(const struct path *p, const struct pile *pile)
+{
+    return pile->sheets[pile->count - 1].serial / p->nleaves + 1;
+}
+
 void resume_watch(struct resume *r, const struct path *p)
 {
     long long set;
@@ -25,7 +31,7 @@ void resume_watch(struct resume *r, const struct path *p)
         r->tabs_seen++;
 
     if (p->delivered.count > 0) {
-        set = p->delivered.sheets[p->delivered.count - 1].serial / p->nleaves + 1;
+        set = set_in(p, &p->delivered);
         /* BLIND SPOT: the sets in between are forgotten. */
         if (set % SAVE_EVERY == 0)
             r->saved_set = set;
@@ -50,8 +56,9 @@ void resume_plan(struct resume *r, const struct path *p, int jammed_at, struct r
     int in_finisher = jammed_at >= AT_COLLATOR;
     long long offset = (r->tabs_seen + holds_tab(p, AT_FEEDER)) % p->ncuts;
 
+    /* A set that's still in the stapler wasn't hit, and will be delivered. */
     if (in_finisher)
-        r->bookmark = r->saved_set * p->nleaves;
+        r->bookmark = (p->stapler.count > 0 ? set_in(p, &p->stapler) : r->saved_set) * p->nleaves;
 
     /* Everything in the engine is flushed, even the sheets that were ahead of the jam. */
     out->dump_collator = in_finisher;

@@ -109,9 +109,9 @@ test "a sweep leaves out the waste that a clean run has too" with scenarios {
     back        36          0          0        254        176
     exit        36          0          0        245        199
     bridge      36         27          0        497        222
-    collator    30         13          0        555        375
+    collator    30          9          0        483        375
     stapler      9          3          0        196        160
-    all        291         57          0       3050       1552
+    all        291         53          0       2978       1552
 
     """
   with_tool(() => {
