@@ -2,7 +2,7 @@
 
 import ./inspection { Stack }
 import ./path_model { PathModel }
-import ./samples { Order, good_set, image, layouts, small_job }
+import ./samples { ShortOrder, good_set, image, layouts, small_job }
 
 test "with no jam, every set comes out and only the spare tabs are wasted" {
   var printer = load(small_job())
@@ -181,7 +181,7 @@ data Mishap {
 }
 
 test "the controller reports and does what the model does, whatever the jams and plans" (
-  order: Order,
+  order: ShortOrder,
   mishaps: List<Mishap>,
 ) {
   var twins = Twins(order.job())
@@ -237,7 +237,7 @@ test "the old recovery gets over every single jam that's outside its blind spots
 }
 
 test "the old recovery gets over any jams that are outside its blind spots" (
-  order: Order,
+  order: ShortOrder,
   hits: List<(Place, UpToNine)>,
 ) {
   var twins = Twins(order.job())

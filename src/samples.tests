@@ -47,6 +47,9 @@ fn SmallPart.part(self) -> Part {
 // What a test generates a job from.
 pub data Order { first: SmallPart, rest: List<SmallPart>, sets: Few, cuts: Few }
 
+// The model's time grows with the square of a job's size.
+pub type ShortOrder = Order where it.rest.size < 32
+
 pub fn Order.job(self) -> Job {
   Job([@first.part()] + @rest.map(part => part.part()), @sets, @cuts)
 }

@@ -2,7 +2,7 @@
 
 import ./path_model { PathModel, count_stock }
 import ./printer { Tracking }
-import ./samples { EarlyTick, Order, layouts, small_job }
+import ./samples { EarlyTick, Order, ShortOrder, layouts, small_job }
 
 fn expect_rules_kept(job: Job, jams: [Jam]) {
   trial = run(job, jams, :new)
@@ -93,7 +93,7 @@ fn expect_good_sheets_kept(place: Place, ahead: [Tracked], before: Tracking, aft
 }
 
 test "the model sees the same stops and waste of each stock, and no good sheet thrown away" (
-  order: Order,
+  order: ShortOrder,
   hits: List<(Place, EarlyTick)>,
 ) {
   jams = hits.map(((place, tick)) => Jam { place, tick })
