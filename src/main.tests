@@ -145,6 +145,19 @@ test "a bad command line is refused" with scenarios {
   })
 }
 
+test "each way to ask for help prints that command's usage" with scenarios {
+  (arguments, usage) = each(
+    ("--help", "usage: unjam [options] COMMAND"),
+    ("compare -h", "usage: unjam compare [options] PARTS..."),
+    ("help sweep", "usage: unjam sweep [options] PARTS..."),
+  )
+  with_tool(() => {
+    outcome = run_command(arguments)
+    expect outcome.exit_code == 0 and outcome.stderr == "" and outcome.stdout.lines()[0] == usage
+    expect outcome.stdout.ends_with("\n  -h, --help\n")
+  })
+}
+
 test "a reader that goes away ends the tool with 141" with scenarios {
   with_tool(() => {
     process = start_command("compare 1")
@@ -156,7 +169,7 @@ test "a reader that goes away ends the tool with 141" with scenarios {
 test "output that can't be written ends the tool with 3" with scenarios {
   Stdout.flush.answer_next(:failed(:full))
   with_tool(() => {
-    outcome = run_command(each("compare 1", "sweep 1"))
+    outcome = run_command(each("compare 1", "sweep 1", "--help", "compare -h", "help sweep"))
     expect outcome.exit_code == 3 and outcome.stderr.contains("the output is incomplete")
   })
 }

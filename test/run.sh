@@ -15,11 +15,13 @@ code=0
 test "$code" = 2
 expect_line 'unjam: PARTS has to be cover, tab or a number of pages .*'
 
-# Standard output is closed, so the report is lost.
-code=0
-"$PROGRAM" compare 1 2> out >&- || code=$?
-test "$code" = 3
-expect_line 'unjam: the output is incomplete: .*'
+# Standard output is closed, so the report or the help is lost.
+for argument in 1 --help; do
+  code=0
+  "$PROGRAM" compare "$argument" 2> out >&- || code=$?
+  test "$code" = 3
+  expect_line 'unjam: the output is incomplete: .*'
+done
 
 # A long run, and then a thick booklet.
 "$PROGRAM" compare cover tab 6 tab 3 cover --sets 20000 --random 5000 > out
