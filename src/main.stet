@@ -77,6 +77,10 @@ fn main() -> u8 {
   claim every compare returned outcome { is_exit_code_for(outcome, result) }
   claim every try_every_jam returned outcome { is_exit_code_for(outcome, result) }
 
+  // The command only ends here, and never succeeds unless its output was written.
+  claim never uses Exit.quit
+  claim if result == 0 { io.with_stdout returned _ }
+
   options = cli.read<Options>("unjam") catch e { return cli.report(e) }
   outcome = run(options) catch job.TooManyPages(_) {
     return cli.report(
