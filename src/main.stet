@@ -81,16 +81,26 @@ fn main() -> u8 {
   claim never uses Exit.quit
   claim if result == 0 { io.with_stdout returned _ }
 
-  options = cli.read<Options>("unjam") catch e { return cli.report(e) }
+  arguments = Env.args()
+  options = cli.parse<Options>("unjam", arguments.map(word => word[..])) catch e {
+    if e.reason is not :help { return cli.report(e) }
+    return finish(e.help.map(line => "{line}\n").join(""), 0)
+  }
+
   outcome = run(options) catch job.TooManyPages(_) {
     return cli.report(
       cli.invalid("unjam", "the booklet has more pages than the controller can number")
     )
   }
 
-  io.with_stdout(add => add(outcome.text)) catch e {
+  finish(outcome.text, if outcome.is_new_right { 0 } else { 1 })
+}
+
+// Prints the text, and returns the exit code, or 3 in its place if the text was lost.
+fn finish(text: Str, exit_code: u8) -> u8 {
+  io.with_stdout(add => add(text)) catch e {
     return io.report(3, "unjam: the output is incomplete: {e}")
   }
 
-  if outcome.is_new_right { 0 } else { 1 }
+  exit_code
 }
