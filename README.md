@@ -99,9 +99,13 @@ It's a repeat exactly when its set already has a good copy. Otherwise it's good 
 the job's, uncreased, and faulty if they don't. A stack is right exactly when its paper is one whole
 copy of each set, in order, and nothing else. Each booklet then has each page once and in order.
 
-**The exit code** (src/main.stet, src/sweep.stet). Once a job has run, the command exits with 3 if
-printing fails. Otherwise it exits with 0 if the new recovery's stack is right, and with 1 if it
-isn't. For `sweep`, that covers each jam that it tried. That it tries them all is only tested.
+**The comparison** (src/main.stet, src/sweep.stet). Both recoveries are run with the same job and the
+same list of jams.
+
+**The exit code** (src/main.stet, src/sweep.stet). A command line that's accepted has its job run,
+unless the job has too many pages. The command then exits with 3 if printing fails. Otherwise it
+exits with 0 if the new recovery's stack is right, and with 1 if it isn't. For `sweep`, that covers
+each jam that it tried. That it tries them all is only tested, and so is the text that's printed.
 
 ## What's only tested
 

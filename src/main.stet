@@ -43,6 +43,17 @@ fn compare(job: Job, options: Jams) -> Outcome {
     and method is :new
     and result.is_new_right == fills_order(outcome.stack.delivered, job)
 
+  // The report compares the old recovery with the new one, on this job and under the same jams.
+  claim before report.comparison(shown_job, shown_old, shown_new) {
+    shown_job == job and any trial.random_jams(for_job, count, seed) returned drawn {
+      for_job == job
+        and count == options.random
+        and seed == options.seed
+        and trial.run(job, options.chosen + drawn, :old) returned shown_old
+        and trial.run(job, options.chosen + drawn, :new) returned shown_new
+    }
+  }
+
   jams = options.chosen + trial.random_jams(job, options.random, options.seed)
   with_old = trial.run(job, jams, :old)
   with_new = trial.run(job, jams, :new)
@@ -76,6 +87,12 @@ spec fn is_exit_code_for(outcome: Outcome, code: Int) -> Bool {
 fn main() -> u8 {
   claim every compare returned outcome { is_exit_code_for(outcome, result) }
   claim every try_every_jam returned outcome { is_exit_code_for(outcome, result) }
+
+  // A good command line always gets its job run, unless the job is refused.
+  claim not cli.parse returned _
+    or Job.new failed _
+    or compare returned _
+    or try_every_jam returned _
 
   // The command only ends here, and never succeeds unless its output was written.
   claim never uses Exit.quit

@@ -23,6 +23,13 @@ pub spec fn new_recovery_never_failed(job: Job) -> Bool {
 pub fn run(job: Job) -> Sweep {
   claim (result.total.with_new.wrong_stacks == 0) == new_recovery_never_failed(job)
 
+  // The old recovery gets the jam that the new one has just had.
+  claim before trial.run(for_job, jams, method) {
+    for_job == job
+      and (method is :new
+        or (last trial.run(_, tried, tried_by) returned _ and tried == jams and tried_by is :new))
+  }
+
   clean_waste = trial.run(job, [], :new).wasted_sheets()
   var sweep = Sweep {}
   for place in Place.all {
