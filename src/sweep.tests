@@ -1,4 +1,4 @@
-import ./samples { small_job }
+import ./samples { layouts, small_job }
 
 test "each sheet is jammed once at each station, spare tabs included" {
   sweep = run(small_job())
@@ -21,4 +21,37 @@ test "the old recovery goes wrong in the finisher while the last delivered set i
   job = Job([:cover, :divider, :body(6), :divider, :body(3), :cover], sets: 3, cuts: 5)
   wrong = run(job).by_place.map(((_, tally)) => tally.with_old.wrong_stacks)
   expect wrong[7..] == [11 - 2, 3]
+}
+
+// Counts waste from the other end: what left the trays and isn't in a good booklet.
+fn score_by_trays(job: Job, outcome: Trial) -> Score {
+  pulled = outcome.meters.pulled
+  in_good_sets = job.leaves.size * outcome.stack.booklets.count(booklet => booklet.verdict is :good)
+  spare_tabs = job.sets * (job.dividers.round_up(job.cuts) - job.dividers)
+  Score {
+    wrong_stacks: if outcome.stack.is_right(job) { 0 } else { 1 },
+    extra_waste: pulled.plain + pulled.covers + pulled.tabs - in_good_sets - spare_tabs,
+  }
+}
+
+test "each row adds up the jams at every tick when that place has paper" {
+  job = Job(each(layouts), sets: 3, cuts: 3)
+  sweep = run(job)
+  expect sweep.by_place.map(((place, _)) => place) == Place.all
+
+  for (place, tally) in sweep.by_place {
+    var expected = Tally {}
+    for tick in 0..=trial.run(job, [], :new).meters.ticks {
+      jam = Jam { place, tick }
+      with_old = trial.run(job, [jam], :old)
+      if with_old.stops.first()?.jam != jam { continue }
+      expected.add(Tally {
+        jams: 1,
+        with_old: score_by_trays(job, with_old),
+        with_new: score_by_trays(job, trial.run(job, [jam], :new)),
+      })
+    }
+
+    expect tally == expected
+  }
 }
