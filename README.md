@@ -18,7 +18,7 @@ number of booklets (3 by default), and `--cuts` the tab positions in a bank of t
 
 `compare` prints the job once with each recovery. Sheets move one station at each tick, and
 `--jam PLACE@TICK` jams the first paper that's at that place at or after that tick.
-`--random N --seed S` adds N jams at random.
+`--random N --seed S` adds N jams at random. Each jam takes time in proportion to a booklet's sheets.
 
     $ tmp/unjam compare cover tab 6 tab 3 cover --sets 4 --jam aligner@7 --jam collator@30
     4 sets of 15 pages on 9 sheets, with 2 dividers on 5-cut tabs
@@ -51,7 +51,8 @@ number of booklets (3 by default), and `--cuts` the tab positions in a bank of t
       in faulty or repeated sets      9      0
 
 `sweep` tries every single jam that the job can have, one to a run. It counts the wrong stacks, and
-the sheets wasted beyond a clean run's. Its time grows with the square of the job's size.
+the sheets wasted beyond a clean run's. Its time grows with the square of the job's sheets, which
+include its spare tabs.
 
     $ tmp/unjam sweep cover tab 6 tab 3 cover
     3 sets of 15 pages on 9 sheets, with 2 dividers on 5-cut tabs
@@ -71,7 +72,9 @@ the sheets wasted beyond a clean run's. Its time grows with the square of the jo
 The old recovery was written for this comparison, with three blind spots that legacy/resume.c marks.
 It loses a sheet that jams on the bridge, miscounts a tab that jams in the feeder, and remembers only
 every second delivered set. Those are reported, and don't fail the command. It exits with 1 if the
-new recovery's stack is wrong, 2 for a bad command line, and 3 if output was lost.
+new recovery's stack is wrong, 2 for a bad command line, and 3 if output was lost. It also exits
+with 2 if unjam.foreign is missing, with 101 if it or the C code crashes, and with 102 if it's
+refused memory.
 
 ## What's proved
 
@@ -119,6 +122,8 @@ checked on every run, by the inspection. These are tested:
   jams, and on large runs.
 - The waste of each kind of stock adds up under both recoveries, and the new one keeps the good
   sheets ahead of a jam. That's tried on the single jams and on generated ones.
+- The old recovery's stack is right unless a jam hits one of its three blind spots. That's tried on
+  the single jams and on generated ones too.
 - The report shows each booklet with its own verdict, and each figure in its own row.
 
 Reading the command line, when the jams happen, which fault is named, the sweep's table and the old
