@@ -1,15 +1,11 @@
 # Notes
 
 ## Open questions
-- Are the sets interchangeable? They're taken to be numbered, as for a mailing, so the stack has to
-  be in order. When the stapler wrecks a set, what's been printed of later sets is thrown away too.
-  With identical copies, those sheets could be kept.
-- How good is the older controller meant to be? The spec doesn't say. It has one blind spot for
-  each of the spec's three rules, and recovers from every other jam. So the comparison's margin comes
-  from those choices, and measures no real controller.
+None.
 
 ## Rules that must always hold
-These are about the new recovery. Where the old one breaks the first three, the command reports it.
+These hold under any mix of jams, double feeds and reloads. The first four are about the new
+recovery, whose stack is always right. Where the old one breaks the first three, the command reports it.
 
 1. Every delivered set contains each page exactly once and in order.
 2. A tab divider always lands on stock with the right tab position.
@@ -17,8 +13,14 @@ These are about the new recovery. Where the old one breaks the first three, the 
 4. Good sheets ahead of a jam aren't thrown away unless their partial set is spoiled, and a restart
    never skips a whole bank of tabs.
 5. A bad booklet is never reported as good, nor a good one as bad.
+6. Every sheet that leaves a tray is counted exactly once, in a good set or as waste.
+7. Neither sheet of a double feed ever reaches a booklet.
+8. No recovery is told what the printer couldn't know. No plan allows for a second sheet that hasn't
+   been found yet.
 
 ## Other rules
+- Sets are numbered, so the stack has to be in order. When the stapler wrecks a set, what's been
+  printed of later sets is thrown away too.
 - A cover is one sheet with two pages, and a divider is one sheet with one. Body pages are printed
   on both sides, and each part starts a new sheet. Page numbers count covers and dividers.
 - Each set starts on a fresh bank of tabs. The spare tabs are purged, after the last set too, and
@@ -26,8 +28,17 @@ These are about the new recovery. Where the old one breaks the first three, the 
 - A jam from the feeder to the bridge destroys that one sheet. A jam in the collator creases its top
   sheet, and the collator can only eject its whole pile. A jam in the stapler destroys that set, so a
   set is safely delivered only once it has left the stapler, which takes up to three ticks.
-- Clearing a jam takes no ticks. Jams that are due together happen in the path's order, and each is
-  recovered from before the next.
+- A stop or a reload takes no ticks. Within a tick, the exit's sensor comes first, then jams in the
+  path's order, then reloads, and each is recovered from before the next. Those that met no paper
+  are listed by tick, with ties in that order.
+- Any sheet can start a double feed, even a spare or skipped tab. Each pull uses up at most one
+  `--double`, the earliest. The pair counts as one sheet in a stop's two lines, and as two in the waste.
+- The sensor stops the printer even for a pair that's bound for the purge tray. A jam that destroys
+  the pair earlier finds both sheets, and there's no second stop.
+- Finding a pair of tabs only moves on the tabs behind it from the same load. Every reload starts a
+  new load, and gets a plan from the new recovery, even if it throws nothing away.
+- A tick's sheet is pulled before that tick's reload, and so is any second sheet that it drags along.
+  A reload meets no paper once the job is over, even if a stop in the same tick is what ended it.
 - The two runs drift apart after their first jam, so a later jam may hit different sheets in each,
   or miss one run altogether. The new recovery can then be the one that wastes more. Only `sweep`
   always gives both the same problem.
