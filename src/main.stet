@@ -7,7 +7,7 @@ import cli
 import io
 import ./inspection { fills_order }
 import ./job { Count, Job, Part }
-import ./printer { Jam }
+import ./printer { Incident, Jam }
 import ./report
 import ./sweep
 import ./trial
@@ -21,42 +21,47 @@ data Options {
 }
 
 type Command =
-  | compare(parts: Parts, Jams)  // print the job once with each recovery, and show both stacks
-  | sweep(parts: Parts)          // try every single jam, and count wrong stacks and added waste
+  | compare(parts: Parts, Incidents)  // print the job once with each recovery, and show both stacks
+  | sweep(parts: Parts)  // try every single jam, and count wrong stacks and added waste
 
 type Parts = List<Part> where it.size > 0
 
-data Jams {
+data Incidents {
   // jam the feeder, aligner, front, inverter, back, exit, bridge, collator or stapler
-  chosen: List<Jam>,
+  jams: List<Jam>,
   random: Size = 0,  // add this many jams at random
   seed: Int = 1,     // the same seed gives the same random jams
 }
 
 Options is cli.Cli { command as "COMMAND" }
-Jams is cli.Cli { chosen as "--jam PLACE@TICK" }
+Incidents is cli.Cli { jams as "--jam PLACE@TICK" }
+
+spec fn Incidents.along_with(self, drawn: [Jam]) -> [Incident] {
+  (@jams + drawn).map(jam => Incident { cause: :jam(jam.place), tick: jam.tick })
+}
 
 data Outcome { text: Text, is_new_right: Bool }
 
-fn compare(job: Job, options: Jams) -> Outcome {
+fn compare(job: Job, options: Incidents) -> Outcome {
   claim last trial.run(_, _, method) returned outcome
     and method is :new
     and result.is_new_right == fills_order(outcome.stack.delivered, job)
 
-  // The report compares the old recovery with the new one, on this job and under the same jams.
+  // The report compares the old recovery with the new one, on this job and the same incidents.
   claim before report.comparison(shown_job, shown_old, shown_new) {
     shown_job == job and any trial.random_jams(for_job, count, seed) returned drawn {
       for_job == job
         and count == options.random
         and seed == options.seed
-        and trial.run(job, options.chosen + drawn, :old) returned shown_old
-        and trial.run(job, options.chosen + drawn, :new) returned shown_new
+        and trial.run(job, options.along_with(drawn), :old) returned shown_old
+        and trial.run(job, options.along_with(drawn), :new) returned shown_new
     }
   }
 
-  jams = options.chosen + trial.random_jams(job, options.random, options.seed)
-  with_old = trial.run(job, jams, :old)
-  with_new = trial.run(job, jams, :new)
+  jams = options.jams + trial.random_jams(job, options.random, options.seed)
+  incidents = jams.map(jam => jam.incident())
+  with_old = trial.run(job, incidents, :old)
+  with_new = trial.run(job, incidents, :new)
   Outcome {
     text: report.comparison(job, with_old, with_new),
     is_new_right: with_new.stack.is_right(job),
@@ -75,7 +80,7 @@ fn try_every_jam(job: Job) -> Outcome {
 
 fn run(options: Options) -> Outcome {
   match options.command {
-    :compare(parts, jams) => compare(Job(parts, options.sets, options.cuts), jams)
+    :compare(parts, incidents) => compare(Job(parts, options.sets, options.cuts), incidents)
     :sweep(parts) => try_every_jam(Job(parts, options.sets, options.cuts))
   }
 }

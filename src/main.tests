@@ -1,6 +1,7 @@
 // These tests run the real main, and the real C code, on a simulated machine.
 import server/scenarios { CommandResult, run_command, start_command }
-import ./printer { Controller, Event, Jam, Printer, Tracking }
+import ./printer { Controller, Event, Incident, Printer, Tracking }
+import ./samples { jam_at }
 
 fn with_tool(scene: fn()) { scenarios.run(main, autostart: false, scene) }
 
@@ -174,16 +175,16 @@ test "output that can't be written ends the tool with 3" with scenarios {
   })
 }
 
-// The real controller, except that it reports one tab too many after a certain jam. Only the new
+// The real controller, except that it reports one tab too many after a certain stop. Only the new
 // recovery plans from the tracking, so only it is misled.
-shared type MiscountsTabs { after: Jam, latest: Jam? = none }
+shared type MiscountsTabs { after: Incident, latest: Incident? = none }
 
 MiscountsTabs is Controller {
   forward open, old_plan, restart, meters
 
-  fn run(edit self, edit printer: Printer, jams: [Jam]) -> Event {
-    event = printer.run(jams)
-    if event is :jammed(place) { @latest = Jam { place, tick: printer.meters().ticks } }
+  fn run(edit self, edit printer: Printer, incidents: [Incident]) -> Event {
+    event = printer.run(incidents)
+    if event is :stopped(cause) { @latest = Incident { cause, tick: printer.meters().ticks } }
     event
   }
 
@@ -196,8 +197,8 @@ MiscountsTabs is Controller {
 
 test "a comparison exits with 1 if the new recovery's stack is wrong" with scenarios {
   (jam, line) = each(
-    (Jam { place: :aligner, tick: 5 }, "stack                         right  WRONG"),
-    (Jam { place: :feeder, tick: 2 }, "stack                         WRONG  WRONG"),
+    (jam_at(:aligner, 5), "stack                         right  WRONG"),
+    (jam_at(:feeder, 2), "stack                         WRONG  WRONG"),
   )
   with Controller = MiscountsTabs { after: jam } {
     with_tool(() => {
@@ -208,7 +209,7 @@ test "a comparison exits with 1 if the new recovery's stack is wrong" with scena
 }
 
 test "a sweep exits with 1 if just one of the new recovery's stacks is wrong" with scenarios {
-  jam = Jam { place: each(:feeder, :exit, :collator), tick: 8 }
+  jam = jam_at(each(:feeder, :exit, :collator), 8)
   with Controller = MiscountsTabs { after: jam } {
     with_tool(() => {
       outcome = run_command("sweep {small_job}")
@@ -216,7 +217,7 @@ test "a sweep exits with 1 if just one of the new recovery's stacks is wrong" wi
 
       rows = outcome.stdout.lines()[3..].map(line => line.words().list())
       new_wrong = rows.filter(row => row[3] != "0").map(row => "{row[0]} {row[3]}")
-      expect new_wrong == ["{jam.place.name} 1", "all 1"]
+      expect new_wrong == ["{jam.cause} 1", "all 1"]
     })
   }
 }

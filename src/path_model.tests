@@ -3,7 +3,9 @@
 // out each report from that list. Keep it apart from the code that it checks.
 
 import ./job { Job, Stock }
-import ./printer { Event, Image, Jam, Meters, Paper, Place, Plan, SheetCounts, Tracked, Tracking }
+import ./printer {
+  Event, Image, Incident, Meters, Paper, Place, Plan, SheetCounts, Tracked, Tracking,
+}
 
 const staple_ticks = 3
 
@@ -24,10 +26,13 @@ pub type PathModel {
 
 pub fn PathModel.new(job: Job) -> PathModel { PathModel { job } }
 
-pub fn PathModel.run(edit self, jams: [Jam]) -> Event {
+pub fn PathModel.run(edit self, incidents: [Incident]) -> Event {
   while @has_more_to_feed() or @sheets.any(sheet => sheet.at is :engine | :collator | :stapler) {
-    for jam in jams {
-      if jam.tick <= @tick and @try_to_jam(jam.place) { return :jammed(jam.place) }
+    for incident in incidents {
+      if incident.tick > @tick { continue }
+      match incident.cause {
+        :jam(place) => if @try_to_jam(place) { return :stopped(:jam(place)) }
+      }
     }
 
     if @step() is some(papers) { return :delivered(papers) }

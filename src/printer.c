@@ -62,6 +62,10 @@ static Event delivery_of(const struct pile *set) {
   return event;
 }
 
+static Event stop_for(Cause cause) {
+  return (Event){.kind = Event_stopped, .stopped = cause};
+}
+
 static Printer *printer_Printer_open(LeafList leaves, int64_t sets, int64_t cuts) {
   Printer *self = calloc(1, sizeof *self);
   struct leaf *booklet = calloc(leaves.size, sizeof *booklet);
@@ -82,13 +86,16 @@ static void printer_free_Printer(Printer *self) {
   free(self);
 }
 
-static Event printer_Printer_run(Printer *self, JamList jams) {
+static Event printer_Printer_run(Printer *self, IncidentList incidents) {
   struct path *path = &self->path;
   while (path_busy(path)) {
-    for (size_t i = 0; i < jams.size; i++) {
-      Jam jam = jams.data[i];
-      if (jam.tick <= path->tick && path_jam(path, jam.place)) {
-        return (Event){.kind = Event_jammed, .jammed = jam.place};
+    for (size_t i = 0; i < incidents.size; i++) {
+      if (incidents.data[i].tick > path->tick) continue;
+      Cause cause = incidents.data[i].cause;
+      switch (cause.kind) {
+        case Cause_jam:
+          if (path_jam(path, cause.jam)) return stop_for(cause);
+          break;
       }
     }
     path_step(path);

@@ -14,12 +14,36 @@ pub data Meters { ticks: Size, pulled: SheetCounts, wasted: SheetCounts }
 // The places where paper can jam, in the order that it passes them, as in legacy/path.h.
 pub type Place = feeder | aligner | front | inverter | back | exit | bridge | collator | stapler
 
-// Jams the first paper that's at this place, at or after this tick.
-pub data Jam { place: Place, tick: Tick }
+// What can go wrong.
+pub type Cause =
+  | jam(Place)  // jams the paper that's at this place
+
+// Every cause, in the order that they happen within a tick.
+pub const causes: List<Cause> = Place.all.map(place => Cause.jam(place))
+
+pub Cause is Shown {
+  fn text(self) -> Text {
+    match self {
+      :jam(place) => place.name
+    }
+  }
+}
+
+// It happens at its first chance, at or after this tick.
+pub data Incident { cause: Cause, tick: Tick }
 pub type Tick = Int where it >= 0
 
+pub Incident is Shown {
+  fn text(self) -> Text { "{@cause}@{@tick}" }
+}
+
+// An incident that can only be a jam.
+pub data Jam { place: Place, tick: Tick }
+
+pub fn Jam.incident(self) -> Incident { Incident { cause: :jam(@place), tick: @tick } }
+
 pub Jam is Shown {
-  fn text(self) -> Text { "{@place.name}@{@tick}" }
+  fn text(self) -> Text { "{@incident()}" }
 }
 
 pub Jam is FromText {
@@ -51,7 +75,7 @@ pub data Plan {
   tabs_to_skip: Size,    // purged just before the next divider, or else when the job ends
 }
 
-pub type Event = delivered(List<Paper>) | jammed(Place) | finished
+pub type Event = delivered(List<Paper>) | stopped(Cause) | finished
 
 pub foreign type Printer
 
@@ -59,8 +83,8 @@ pub port Controller {
   Printer.open(leaves: [Leaf], sets: Count, cuts: Count) -> Printer
     require 1 <= leaves.size <= 2_147_483_647
 
-  // Steps the paper path until something happens. Of two jams that are due, the first one happens.
-  Printer.run(edit self, jams: [Jam]) -> Event
+  // Steps the paper path until something happens. Of two incidents that are due, the first happens.
+  Printer.run(edit self, incidents: [Incident]) -> Event
 
   // Asks the controller's own recovery what to do.
   Printer.old_plan(edit self, jammed_at: Place) -> Plan

@@ -2,7 +2,7 @@
 
 import ./inspection { Stack }
 import ./path_model { PathModel }
-import ./samples { ShortOrder, good_set, image, layouts, small_job }
+import ./samples { ShortOrder, good_set, image, jam_at, layouts, small_job }
 
 test "with no jam, every set comes out and only the spare tabs are wasted" {
   var printer = load(small_job())
@@ -27,7 +27,7 @@ test "booklets that arrive faster than the stapler works stay apart" {
 }
 
 fn Printer.jam(edit self, place: Place, tick: Tick) {
-  expect @run([Jam { place, tick }]) == :jammed(place)
+  expect @run([jam_at(place, tick)]) == :stopped(:jam(place))
 }
 
 test "a jam takes one sheet, and strands others that are blank or printed on one side" {
@@ -75,11 +75,11 @@ test "a reprinted divider lands on whichever tab the skipping leaves on top" {
 // Returns all that's delivered when the small job jams once, and the old recovery restarts it.
 fn old_stack(place: Place, tick: Tick) -> List<List<Paper>> {
   var printer = load(small_job()), stack = List<List<Paper>>()
-  var jams: List<Jam> = [Jam { place, tick }]
+  var jams: List<Incident> = [jam_at(place, tick)]
   loop {
     match printer.run(jams) {
       :delivered(papers) => stack.push(papers)
-      :jammed(_) => {
+      :stopped(_) => {
         jams.clear()
         plan = printer.old_plan(place)
         printer.restart(plan)
@@ -128,13 +128,13 @@ fn Twins.expect_same_reports(self) {
   expect @printer.meters() == @model.meters()
 }
 
-// Returns true at a jam, and false at the end of the job.
-fn Twins.run_to_jam(edit self, jams: [Jam]) -> Bool {
+// Returns true at a stop, and false at the end of the job.
+fn Twins.run_to_stop(edit self, incidents: [Incident]) -> Bool {
   loop {
-    event = @printer.run(jams)
-    expect event == @model.run(jams)
+    event = @printer.run(incidents)
+    expect event == @model.run(incidents)
     @expect_same_reports()
-    :delivered(papers) = event else return event is :jammed(_)
+    :delivered(papers) = event else return event is :stopped(_)
     @stack.add(@job, papers)
   }
 }
@@ -152,7 +152,7 @@ test "after any one jam, the controller keeps just the sheets that it's told to"
   for tick in 0..=30 {  // Each of these jobs is over by then.
     for kept_in_flight in 0..=7 {
       var twins = Twins(job)
-      if not twins.run_to_jam([Jam { place, tick }]) { return }
+      if not twins.run_to_stop([jam_at(place, tick)]) { return }
       before = twins.printer.tracking()
       if kept_in_flight > before.in_flight.size { break }
 
@@ -163,7 +163,7 @@ test "after any one jam, the controller keeps just the sheets that it's told to"
         in_flight: before.in_flight[..kept_in_flight],
       }
 
-      expect not twins.run_to_jam([])
+      expect not twins.run_to_stop([])
     }
   }
 }
@@ -186,8 +186,8 @@ test "the controller reports and does what the model does, whatever the jams and
 ) {
   var twins = Twins(order.job())
   for mishap in mishaps {
-    jam = Jam { place: mishap.place, tick: twins.model.meters().ticks + mishap.delay }
-    if not twins.run_to_jam([jam]) { return }
+    jam = jam_at(mishap.place, twins.model.meters().ticks + mishap.delay)
+    if not twins.run_to_stop([jam]) { return }
 
     latest = twins.model.tracking().in_flight.last()?.serial else 0
     twins.restart(Plan {
@@ -198,31 +198,32 @@ test "the controller reports and does what the model does, whatever the jams and
     })
   }
 
-  expect not twins.run_to_jam([])
+  expect not twins.run_to_stop([])
 }
 
 // Looks ahead on a copy of the model.
-fn Twins.would_hit_blind_spot(self, jam: Jam) -> Bool {
+fn Twins.would_hit_blind_spot(self, jam: Incident) -> Bool {
   var model = copy @model
   loop {
     match model.run([jam]) {
       :delivered(_) => {}
-      :jammed(place) => return model.is_blind_spot(place)
+      :stopped(:jam(place)) => return model.is_blind_spot(place)
       :finished => return false
     }
   }
 }
 
 // The jam is left out if it would hit a blind spot.
-fn Twins.jam_old_recovery(edit self, jam: Jam) {
-  if not @would_hit_blind_spot(jam) and @run_to_jam([jam]) {
-    plan = @printer.old_plan(jam.place)
+fn Twins.jam_old_recovery(edit self, place: Place, tick: Tick) {
+  jam = jam_at(place, tick)
+  if not @would_hit_blind_spot(jam) and @run_to_stop([jam]) {
+    plan = @printer.old_plan(place)
     @restart(plan)
   }
 }
 
 fn Twins.expect_right_stack(edit self) {
-  expect not @run_to_jam([])
+  expect not @run_to_stop([])
   expect @stack.is_right(@job)
 }
 
@@ -231,7 +232,7 @@ test "the old recovery gets over every single jam that's outside its blind spots
   place = each(Place.all)
   for tick in 0..=40 {  // Each of these jobs is over by then.
     var twins = Twins(job)
-    twins.jam_old_recovery(Jam { place, tick })
+    twins.jam_old_recovery(place, tick)
     twins.expect_right_stack()
   }
 }
@@ -242,7 +243,7 @@ test "the old recovery gets over any jams that are outside its blind spots" (
 ) {
   var twins = Twins(order.job())
   for (place, delay) in hits {
-    twins.jam_old_recovery(Jam { place, tick: twins.model.meters().ticks + delay })
+    twins.jam_old_recovery(place, twins.model.meters().ticks + delay)
   }
 
   twins.expect_right_stack()

@@ -21,7 +21,7 @@ pub fn sweep_table(job: Job, results: Sweep) -> Text {
   var rows: List<List<Text>> = [
     ["place", "jams", "old wrong", "new wrong", "old waste", "new waste"],
   ]
-  for (place, tally) in results.by_place { rows.push(tally_row(place.name, tally)) }
+  for (cause, tally) in results.by_cause { rows.push(tally_row("{cause}", tally)) }
   rows.push(tally_row("all", results.total))
 
   "{job_line(job)}\n{unicode.format_table(rows, [:left, :right, :right, :right, :right, :right])}"
@@ -52,13 +52,13 @@ fn job_line(job: Job) -> Text {
 
 fn story(job: Job, trial: Trial) -> Text {
   var text = ""
-  for stop in trial.stops { text += "  {jam_line(stop)}\n    {plan_line(job, stop)}\n" }
-  for jam in trial.missed { text += "  {jam} met no paper\n" }
+  for stop in trial.stops { text += "  {stop_line(stop)}\n    {plan_line(job, stop)}\n" }
+  for incident in trial.missed { text += "  {incident} met no paper\n" }
   text + stack_lines(trial.stack)
 }
 
-fn jam_line(stop: Stop) -> Text {
-  "jam {stop.jam}: {counted(stop.in_flight, "sheet")} in flight, {stop.half_printed} half printed"
+fn stop_line(stop: Stop) -> Text {
+  "jam {stop.incident}: {counted(stop.in_flight, "sheet")} in flight, {stop.half_printed} half printed"
 }
 
 fn plan_line(job: Job, stop: Stop) -> Text {

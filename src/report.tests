@@ -1,5 +1,5 @@
-import ./printer { Jam, Meters, Paper, Plan, SheetCounts }
-import ./samples { good_set, small_job, stack_of }
+import ./printer { Meters, Paper, Plan, SheetCounts }
+import ./samples { good_set, jam_at, small_job, stack_of }
 
 table Damage | shown_as: Str {
   unharmed   | "good"
@@ -95,7 +95,7 @@ test "a plan is told by its steps that do something" {
     (false, 2, 2, 8, 0, "keep 2, nothing left to print"),
   )
   stop = Stop {
-    jam: Jam { place: :feeder, tick: 0 },
+    incident: jam_at(:feeder, 0),
     sets_delivered: 0,
     collated,
     in_flight: 2,

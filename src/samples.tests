@@ -2,9 +2,11 @@
 
 import ./inspection { Stack }
 import ./job { Count, Job, Part }
-import ./printer { Image, Paper }
+import ./printer { Image, Incident, Paper, Place, Tick }
 
 pub fn small_job() -> Job { Job([:cover, :divider, :body(3)], sets: 2, cuts: 3) }
+
+pub fn jam_at(place: Place, tick: Tick) -> Incident { Incident { cause: :jam(place), tick } }
 
 pub fn image(set: Count, page: Count) -> Image { Image { set, page } }
 

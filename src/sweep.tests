@@ -1,17 +1,18 @@
+import ./printer { Place }
 import ./samples { layouts, small_job }
 
 test "each sheet is jammed once at each station, spare tabs included" {
   sweep = run(small_job())
-  for (place, tally) in sweep.by_place {
-    if place is not :collator | :stapler { expect tally.jams == 2 * (4 + 2) }
+  for (cause, tally) in sweep.by_cause {
+    if cause is not :jam(:collator | :stapler) { expect tally.jams == 2 * (4 + 2) }
   }
 
-  expect sweep.total.jams == sweep.by_place.sum(((_, tally)) => tally.jams)
+  expect sweep.total.jams == sweep.by_cause.sum(((_, tally)) => tally.jams)
   expect sweep.total.with_new.wrong_stacks == 0
 }
 
 test "the old recovery goes wrong for each tab in the feeder, and each booklet sheet on the bridge" {
-  wrong = run(small_job()).by_place.map(((_, tally)) => tally.with_old.wrong_stacks)
+  wrong = run(small_job()).by_cause.map(((_, tally)) => tally.with_old.wrong_stacks)
   expect wrong[..7] == [6, 0, 0, 0, 0, 0, 8]
 }
 
@@ -19,7 +20,7 @@ test "the old recovery goes wrong for each tab in the feeder, and each booklet s
 // ticks to reach the finisher. The first set is still being stapled for two of them.
 test "the old recovery goes wrong in the finisher while the last delivered set is forgotten" {
   job = Job([:cover, :divider, :body(6), :divider, :body(3), :cover], sets: 3, cuts: 5)
-  wrong = run(job).by_place.map(((_, tally)) => tally.with_old.wrong_stacks)
+  wrong = run(job).by_cause.map(((_, tally)) => tally.with_old.wrong_stacks)
   expect wrong[7..] == [11 - 2, 3]
 }
 
@@ -37,14 +38,14 @@ fn score_by_trays(job: Job, outcome: Trial) -> Score {
 test "each row adds up the jams at every tick when that place has paper" {
   job = Job(each(layouts), sets: 3, cuts: 3)
   sweep = run(job)
-  expect sweep.by_place.map(((place, _)) => place) == Place.all
+  expect sweep.by_cause.map(((cause, _)) => cause) == Place.all.map(place => Cause.jam(place))
 
-  for (place, tally) in sweep.by_place {
+  for (cause, tally) in sweep.by_cause {
     var expected = Tally {}
     for tick in 0..=trial.run(job, [], :new).meters.ticks {
-      jam = Jam { place, tick }
+      jam = Incident { cause, tick }
       with_old = trial.run(job, [jam], :old)
-      if with_old.stops.first()?.jam != jam { continue }
+      if with_old.stops.first()?.incident != jam { continue }
       expected.add(Tally {
         jams: 1,
         with_old: score_by_trays(job, with_old),

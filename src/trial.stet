@@ -1,16 +1,18 @@
-// Runs a job through the C paper path, injecting jams and restarting by one of the recoveries.
+// Runs a job through the C paper path, injecting incidents and restarting by one of the recoveries.
 
 import random
 import ./inspection { Stack }
 import ./job { Job }
-import ./printer { Controller, Event, Jam, Meters, Paper, Place, Plan, Tick, Tracked }
+import ./printer {
+  Cause, Controller, Event, Incident, Jam, Meters, Paper, Place, Plan, Tick, Tracked,
+}
 import ./recovery
 
 pub type Recovery = old | new
 
-// A jam that happened, what it caught and what was done about it.
+// An incident that happened, what it caught and what was done about it.
 pub data Stop {
-  jam: Jam,
+  incident: Incident,
   sets_delivered: Size,
   collated: Size,
   in_flight: Size,
@@ -20,7 +22,7 @@ pub data Stop {
 
 pub data Trial {
   stops: List<Stop>,
-  missed: List<Jam>,  // These came too late to meet any paper.
+  missed: List<Incident>,  // These came too late to meet any paper.
   stack: Stack,
   meters: Meters,
 }
@@ -29,7 +31,7 @@ spec fn booklets_in(event: Event?) -> [List<Paper>] {
   if event is some(:delivered(papers)) { [papers] } else { [] }
 }
 
-pub fn run(job: Job, jams: [Jam], method: Recovery) -> Trial {
+pub fn run(job: Job, incidents: [Incident], method: Recovery) -> Trial {
   // The controller is given this job, and runs it to the end.
   claim before Controller.open(leaves, sets, cuts) {
     leaves == job.leaves and sets == job.sets and cuts == job.cuts
@@ -41,19 +43,19 @@ pub fn run(job: Job, jams: [Jam], method: Recovery) -> Trial {
   claim result.stack.delivered == Controller.run.calls.flat_map(call => booklets_in(call.result))
   claim result.stack.leaves == job.leaves
 
-  // Each jam is recovered from, by the recovery that was asked for.
-  claim recover.calls.size == Controller.run.calls.count(call => call.result is some(:jammed(_)))
+  // Each stop is recovered from, by the recovery that was asked for.
+  claim recover.calls.size == Controller.run.calls.count(call => call.result is some(:stopped(_)))
   claim before recover(_, for_job, _, chosen) { for_job == job and chosen == method }
   claim never uses Controller.restart except [recover]
 
-  var machine = printer.load(job), schedule = Schedule(jams)
+  var machine = printer.load(job), schedule = Schedule(incidents)
   var stack = Stack(job), stops = List<Stop>()
   loop {
-    match machine.run(schedule.next_jams()) {
+    match machine.run(schedule.next_incidents()) {
       :delivered(papers) => stack.add(job, papers)
-      :jammed(place) => {
-        schedule.remove_next(place)
-        stops.push(recover(edit machine, job, place, method))
+      :stopped(cause) => {
+        schedule.remove_next(cause)
+        stops.push(recover(edit machine, job, cause, method))
       }
       :finished => break
     }
@@ -62,7 +64,7 @@ pub fn run(job: Job, jams: [Jam], method: Recovery) -> Trial {
   Trial { stops, missed: schedule.remaining(), stack, meters: machine.meters() }
 }
 
-fn recover(edit machine: printer.Printer, job: Job, place: Place, method: Recovery) -> Stop {
+fn recover(edit machine: printer.Printer, job: Job, cause: Cause, method: Recovery) -> Stop {
   // The controller restarts once, from the plan that's reported, which is the chosen recovery's.
   claim Controller.restart.calls.map(call => call.args.plan) == [result.plan]
   claim if method is :old { last Controller.old_plan returned result.plan }
@@ -71,15 +73,15 @@ fn recover(edit machine: printer.Printer, job: Job, place: Place, method: Recove
   }
 
   tracking = machine.tracking()
-  plan = match method {
-    :old => machine.old_plan(place)
-    :new => recovery.plan(job, tracking)
+  plan = match (method, cause) {
+    (:old, :jam(place)) => machine.old_plan(place)
+    (:new, _) => recovery.plan(job, tracking)
   }
 
   machine.restart(plan)
 
   Stop {
-    jam: Jam { place, tick: machine.meters().ticks },
+    incident: Incident { cause, tick: machine.meters().ticks },
     sets_delivered: tracking.sets_delivered,
     collated: tracking.partial_set.size,
     in_flight: tracking.in_flight.size,
@@ -110,21 +112,27 @@ pub fn random_jams(job: Job, count: Size, seed: Int) -> List<Jam> {
   })
 }
 
-// The jams that are still to come. Each place has its own list, with the earliest jam last, so one
-// that's waiting for paper doesn't hold up another place's.
-type Schedule { by_place: List<List<Jam>> }
+// The incidents that are still to come. Each cause has its own list, with the earliest last, so one
+// that's waiting for paper doesn't hold up another cause's.
+type Schedule { by_cause: List<List<Incident>> }
 
-fn Schedule.new(jams: [Jam]) -> Schedule {
-  latest_first = jams.sorted_by(jam => -jam.tick)
-  Schedule { by_place: Place.all.map(place => latest_first.filter(jam => jam.place == place)) }
+fn Schedule.new(incidents: [Incident]) -> Schedule {
+  latest_first = incidents.sorted_by(incident => -incident.tick)
+  Schedule {
+    by_cause: printer.causes.map(cause => latest_first.filter(incident => incident.cause == cause)),
+  }
 }
 
-fn Schedule.next_jams(self) -> List<Jam> { @by_place.filter_map(jams => jams.last()) }
-
-fn Schedule.remove_next(edit self, place: Place) {
-  _ = @by_place[Int(place)].pop() else panic("the path only jams where it's asked to")
+fn Schedule.next_incidents(self) -> List<Incident> {
+  @by_cause.filter_map(waiting => waiting.last())
 }
 
-fn Schedule.remaining(self) -> List<Jam> {
-  @by_place.flat_map(jams => jams).sorted_by(jam => jam.tick)
+fn Schedule.remove_next(edit self, cause: Cause) {
+  edit waiting = @by_cause.first_where(list => list.last()?.cause == cause)
+    else panic("the path only goes wrong as it's asked to")
+  _ = waiting.pop()
+}
+
+fn Schedule.remaining(self) -> List<Incident> {
+  @by_cause.flat_map(waiting => waiting).sorted_by(incident => incident.tick)
 }

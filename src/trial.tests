@@ -2,13 +2,13 @@
 
 import ./path_model { PathModel, count_stock }
 import ./printer { Tracking }
-import ./samples { EarlyTick, Order, ShortOrder, layouts, small_job }
+import ./samples { EarlyTick, Order, ShortOrder, jam_at, layouts, small_job }
 
-fn expect_rules_kept(job: Job, jams: [Jam]) {
-  trial = run(job, jams, :new)
+fn expect_rules_kept(job: Job, incidents: [Incident]) {
+  trial = run(job, incidents, :new)
   expect trial.stack.is_right(job)
   expect trial.stops.all(stop => stop.plan.resume_at >= stop.sets_delivered * job.leaves.size)
-  expect trial.stops.size + trial.missed.size == jams.size
+  expect trial.stops.size + trial.missed.size == incidents.size
   expect trial.meters.pulled.tabs % job.cuts == 0  // The next job starts on a fresh bank.
   expect_stock_adds_up(job, trial)
 
@@ -32,9 +32,9 @@ test "the new recovery gets over every pair of jams in some small jobs" {
   job = Job(each(layouts), sets: 2, cuts: 3)
   first_place = each(Place.all)
   for first_tick in 0..=run(job, [], :new).meters.ticks {
-    first = Jam { place: first_place, tick: first_tick }
+    first = jam_at(first_place, first_tick)
     for tick in first_tick..=run(job, [first], :new).meters.ticks {
-      for place in Place.all { expect_rules_kept(job, [first, Jam { place, tick }]) }
+      for place in Place.all { expect_rules_kept(job, [first, jam_at(place, tick)]) }
     }
   }
 }
@@ -44,28 +44,39 @@ test "the new recovery gets over any jams, and both account for all their stock"
   hits: List<(Place, EarlyTick)>,
 ) {
   job = order.job()
-  jams = hits.map(((place, tick)) => Jam { place, tick })
+  jams = hits.map(((place, tick)) => jam_at(place, tick))
   expect_rules_kept(job, jams)
   expect_stock_adds_up(job, run(job, jams, :old))
 }
 
-// Gives the model the same jams and the trial's plans, and expects it to see what the trial
+// The order of incidents within a tick.
+fn turn_of(cause: Cause) -> Int {
+  match cause {
+    :jam(place) => Int(place)
+  }
+}
+
+// Gives the model the same incidents and the trial's plans, and expects it to see what the trial
 // reports.
-fn expect_model_agrees(job: Job, jams: [Jam], method: Recovery) {
-  trial = run(job, jams, method)
-  var model = PathModel(job), waiting = jams.sorted_by(jam => (Int(jam.place), jam.tick))
+fn expect_model_agrees(job: Job, incidents: [Incident], method: Recovery) {
+  trial = run(job, incidents, method)
+  var model = PathModel(job)
+  var waiting = incidents.sorted_by(incident => (turn_of(incident.cause), incident.tick))
   var stops = copy trial.stops, delivered = List<Paper>()
   loop {
     match model.run(waiting) {
       :delivered(papers) => delivered.extend(papers)
-      :jammed(place) => {
-        waiting.remove(waiting.find_where(jam => jam.place == place) else panic("it was asked for"))
+      :stopped(cause) => {
+        waiting.remove(
+          waiting.find_where(next => next.cause == cause) else panic("it was asked for")
+        )
         stop = stops.remove(0)
         found = model.tracking()
-        expect stop.jam == Jam { place, tick: model.meters().ticks }
+        expect stop.incident == Incident { cause, tick: model.meters().ticks }
         expect stop.sets_delivered == found.sets_delivered
         expect stop.collated == found.partial_set.size and stop.in_flight == found.in_flight.size
 
+        :jam(place) = cause
         ahead = model.in_flight_past(place)
         model.restart(stop.plan)
         if method is :new {
@@ -96,7 +107,7 @@ test "the model sees the same stops and waste of each stock, and no good sheet t
   order: ShortOrder,
   hits: List<(Place, EarlyTick)>,
 ) {
-  jams = hits.map(((place, tick)) => Jam { place, tick })
+  jams = hits.map(((place, tick)) => jam_at(place, tick))
   for method in Recovery.all { expect_model_agrees(order.job(), jams, method) }
 }
 
@@ -104,14 +115,14 @@ test "the model agrees about every single jam in some small jobs" {
   job = Job(each(layouts), sets: 3, cuts: 3)
   method = each(Recovery.all)
   for tick in 0..=run(job, [], :new).meters.ticks {
-    for place in Place.all { expect_model_agrees(job, [Jam { place, tick }], method) }
+    for place in Place.all { expect_model_agrees(job, [jam_at(place, tick)], method) }
   }
 }
 
 test "a jam that only takes a spare tab costs nothing more" {
   // The first set's two spare tabs are fed at ticks 6 and 7, just before the second set's divider.
   place = each(Place.all[..7])
-  trial = run(small_job(), [Jam { place, tick: each(6, 7) + Int(place) }], :new)
+  trial = run(small_job(), [jam_at(place, each(6, 7) + Int(place))], :new)
   expect trial.stops.size == 1 and trial.meters == run(small_job(), [], :new).meters
 }
 
@@ -119,8 +130,8 @@ test "after one jam, the new recovery wastes no more than the old one does to ma
   job = Job(each(layouts), sets: 3, cuts: each(1, 3, 5))
   for tick in 0..=run(job, [], :new).meters.ticks {
     for place in Place.all {
-      before = run(job, [Jam { place, tick }], :old)
-      after = run(job, [Jam { place, tick }], :new)
+      before = run(job, [jam_at(place, tick)], :old)
+      after = run(job, [jam_at(place, tick)], :new)
       expect_stock_adds_up(job, before)
       if before.stack.is_right(job) { expect after.wasted_sheets() <= before.wasted_sheets() }
     }
@@ -128,16 +139,16 @@ test "after one jam, the new recovery wastes no more than the old one does to ma
 }
 
 test "jams may come in any order, twice over, or too late" {
-  late = Jam { place: :feeder, tick: Int.max_value() }
-  twice = Jam { place: :front, tick: 0 }
-  trial = run(small_job(), [late, Jam { place: :feeder, tick: 9 }, twice, twice], :new)
-  expect trial.stops.map(stop => (stop.jam.place, stop.jam.tick))
-    == [(:front, 3), (:front, 4), (:feeder, 9)]
+  late = jam_at(:feeder, Int.max_value())
+  twice = jam_at(:front, 0)
+  trial = run(small_job(), [late, jam_at(:feeder, 9), twice, twice], :new)
+  expect trial.stops.map(stop => stop.incident)
+    == [jam_at(:front, 3), jam_at(:front, 4), jam_at(:feeder, 9)]
   expect trial.missed == [late]
 }
 
 test "jams that meet no paper are listed by their ticks" {
-  late = [Jam { place: :exit, tick: 100 }, Jam { place: :feeder, tick: 200 }]
+  late = [jam_at(:exit, 100), jam_at(:feeder, 200)]
   expect run(small_job(), late.reversed(), :new).missed == late
 }
 
@@ -149,12 +160,12 @@ test "random jams reach every place, and every tick of a clean run" {
 
 test "a sheet is half printed only if it has a back to come" {
   // At tick 4 the cover is in the inverter, and the divider has just had its one side printed.
-  stop = run(small_job(), [Jam { place: :feeder, tick: 4 }], :new).stops[0]
+  stop = run(small_job(), [jam_at(:feeder, 4)], :new).stops[0]
   expect stop.in_flight == 3 and stop.half_printed == 1
 }
 
 test "a set that never gets its last sheet counts as waste" {
-  trial = run(small_job(), [Jam { place: :bridge, tick: 16 }], :old)
+  trial = run(small_job(), [jam_at(:bridge, 16)], :old)
   expect trial.stack.booklets.size == 1
   expect trial.meters.wasted == printer.SheetCounts { plain: 2, covers: 1, tabs: 5 }
 }
