@@ -86,8 +86,10 @@ static void pull(struct path *p, int tray, long long serial)
     s->present = 1;
     s->serial = serial;
     s->tray = tray;
-    if (tray == TRAY_TAB)
+    if (tray == TRAY_TAB) {
         s->cut = (int)(p->pulled[tray] % p->ncuts) + 1;
+        p->tabs_counted++;
+    }
     p->pulled[tray]++;
 }
 
@@ -184,6 +186,15 @@ int path_jam(struct path *p, int at)
         p->station[at].present = 0;
     }
     return 1;
+}
+
+void path_reload(struct path *p)
+{
+    long long rest = (p->ncuts - p->pulled[TRAY_TAB] % p->ncuts) % p->ncuts;
+
+    p->pulled[TRAY_TAB] += rest;
+    p->wasted[TRAY_TAB] += rest;
+    p->tabs_counted = 0;
 }
 
 void path_restart(struct path *p, const struct restart *r)

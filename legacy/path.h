@@ -63,7 +63,8 @@ struct path {
     struct pile delivered; /* the set that reached the stack in the latest tick, if one did */
     long long sets_stacked;
 
-    long long pulled[NTRAYS], wasted[NTRAYS];
+    long long pulled[NTRAYS], wasted[NTRAYS]; /* both include the tabs that a reload throws away */
+    long long tabs_counted; /* pulled since the tab tray was last loaded */
 };
 
 /* How to carry on after a jam. */
@@ -83,6 +84,9 @@ void path_step(struct path *p);
 
 /* Jams the paper at one place. Returns 0, and does nothing, if there is none. */
 int path_jam(struct path *p, int at);
+
+/* Throws away the rest of any part-used bank of tabs. */
+void path_reload(struct path *p);
 void path_restart(struct path *p, const struct restart *r);
 
 #endif

@@ -1,4 +1,5 @@
 // unjam compare PART... [--sets N] [--cuts N] [--jam PLACE@TICK]... [--random N] [--seed N]
+//                       [--reload TICK]...
 // unjam sweep PART... [--sets N] [--cuts N]
 //
 // Exits with 1 if the new recovery delivers a wrong stack, 2 for a bad command line, and 3 if
@@ -7,7 +8,7 @@ import cli
 import io
 import ./inspection { fills_order }
 import ./job { Count, Job, Part }
-import ./printer { Incident, Jam }
+import ./printer { Incident, Jam, Tick }
 import ./report
 import ./sweep
 import ./trial
@@ -29,15 +30,30 @@ type Parts = List<Part> where it.size > 0
 data Incidents {
   // jam the feeder, aligner, front, inverter, back, exit, bridge, collator or stapler
   jams: List<Jam>,
-  random: Size = 0,  // add this many jams at random
-  seed: Int = 1,     // the same seed gives the same random jams
+  reloads: List<TickOption>,  // reload the tab tray, and throw away its part-used bank
+  random: Size = 0,           // add this many jams at random
+  seed: Int = 1,              // the same seed gives the same random jams
 }
 
 Options is cli.Cli { command as "COMMAND" }
-Incidents is cli.Cli { jams as "--jam PLACE@TICK" }
+Incidents is cli.Cli { jams as "--jam PLACE@TICK", reloads as "--reload TICK" }
+
+// This is read as a jam's tick is. An Int option would also accept a sign.
+data TickOption { tick: Tick }
+
+TickOption is Shown {
+  fn text(self) -> Text { "{@tick}" }
+}
+
+TickOption is FromText {
+  misfit = "has to be a tick, such as 12"
+
+  fn read(text: Str) -> TickOption? { TickOption { tick: try printer.read_tick(text) } }
+}
 
 spec fn Incidents.along_with(self, drawn: [Jam]) -> [Incident] {
   (@jams + drawn).map(jam => Incident { cause: :jam(jam.place), tick: jam.tick })
+    + @reloads.map(at => Incident { cause: :reload, tick: at.tick })
 }
 
 data Outcome { text: Text, is_new_right: Bool }
@@ -60,6 +76,7 @@ fn compare(job: Job, options: Incidents) -> Outcome {
 
   jams = options.jams + trial.random_jams(job, options.random, options.seed)
   incidents = jams.map(jam => jam.incident())
+    + options.reloads.map(at => Incident { cause: :reload, tick: at.tick })
   with_old = trial.run(job, incidents, :old)
   with_new = trial.run(job, incidents, :new)
   Outcome {

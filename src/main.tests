@@ -221,3 +221,53 @@ test "a sweep exits with 1 if just one of the new recovery's stacks is wrong" wi
     })
   }
 }
+
+const tabbed_job = "cover tab 6 tab 3 cover --sets 2"
+
+fn expect_report(command: Str, stdout: Str) {
+  with_tool(() => { expect run_command(command) == CommandResult { stdout } })
+}
+
+test "only the new recovery notices a reload" with scenarios {
+  stdout = """
+    2 sets of 15 pages on 9 sheets, with 2 dividers on 5-cut tabs
+
+    Old recovery (C)
+      reload@3: not noticed
+      set 1: FAULTY, page 10 is on tab 1, not tab 2
+      set 2: FAULTY, page 3 is on tab 5, not tab 1
+
+    New recovery
+      reload@3: 3 sheets in flight, 1 half printed
+        keep 3, skip 1 tab, resume at set 1 page 6
+      sets 1-2: good
+
+                                    old    new
+    stack                         WRONG  right
+      good sets                     0/2    2/2
+      faulty                          2      0
+      repeated                        0      0
+    wasted sheets                    28     11
+      plain                           0      0
+      covers                          0      0
+      tabs                           10     11
+      in faulty or repeated sets     18      0
+
+    """
+  expect_report("compare {tabbed_job} --reload 3", stdout)
+}
+
+test "the tray's options accept just the ticks that a jam does" with scenarios {
+  option = "--reload"
+  with_tool(() => {
+    for tick in ["0", "007", "9223372036854775807"] {
+      expect run_command("compare 1 --jam exit@{tick} {option} {tick}").exit_code == 0
+    }
+
+    for tick in ["", "+1", "-0", "-1", "1_0", "1.0", "exit@1", "9223372036854775808"] {
+      expect run_command("compare 1 --jam exit@{tick}").exit_code == 2
+      outcome = run_command("compare 1 {option}={tick}")
+      expect outcome.exit_code == 2 and outcome.stderr.contains("{option} has to be a tick")
+    }
+  })
+}

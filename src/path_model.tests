@@ -12,12 +12,20 @@ const staple_ticks = 3
 type Location = engine | collator | stapler | stack | bin
 
 // A sheet with no serial is bound for the purge tray.
-data Sheet { stock: Stock, serial: Int?, pulled_at: Int, at: Location, is_creased: Bool = false }
+data Sheet {
+  stock: Stock,
+  serial: Int?,
+  pulled_at: Int,
+  load: Int,  // how many reloads came before it
+  at: Location,
+  is_creased: Bool = false,
+}
 
 pub type PathModel {
   job: Job,
   sheets: List<Sheet> = [],  // in the order that they were pulled
   tick: Size = 0,
+  reloads: Int = 0,
   next_serial: Int = 0,
   tabs_to_skip: Int = 0,
   stapled_at: Int = 0,
@@ -32,6 +40,10 @@ pub fn PathModel.run(edit self, incidents: [Incident]) -> Event {
       if incident.tick > @tick { continue }
       match incident.cause {
         :jam(place) => if @try_to_jam(place) { return :stopped(:jam(place)) }
+        :reload => {
+          @reload()
+          return :stopped(:reload)
+        }
       }
     }
 
@@ -60,7 +72,7 @@ pub fn PathModel.tracking(self) -> Tracking {
     is_stapling: @has_paper_in(:stapler),
     partial_set: @tracked_in(:collator),
     in_flight: @tracked_in(:engine),
-    tabs_pulled: @meters().pulled.tabs,
+    tabs_pulled: @sheets.count(sheet => sheet.stock is :tab(_) and sheet.load == @reloads),
   }
 }
 
@@ -160,8 +172,13 @@ fn PathModel.top_tab(self) -> Stock {
   if previous is some(:tab(cut)) and cut < @job.cuts { :tab(cut + 1) } else { :tab(1) }
 }
 
-fn PathModel.pull(edit self, stock: Stock, serial: Int?) {
-  @sheets.push(Sheet { stock, serial, pulled_at: @tick, at: :engine })
+fn PathModel.pull(edit self, stock: Stock, serial: Int?, to: Location = :engine) {
+  @sheets.push(Sheet { stock, serial, pulled_at: @tick, load: @reloads, at: to })
+}
+
+fn PathModel.reload(edit self) {
+  while @top_tab() != :tab(1) { @pull(@top_tab(), serial: none, to: :bin) }
+  @reloads += 1
 }
 
 // Returns false if there's no paper there.

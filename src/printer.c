@@ -96,6 +96,9 @@ static Event printer_Printer_run(Printer *self, IncidentList incidents) {
         case Cause_jam:
           if (path_jam(path, cause.jam)) return stop_for(cause);
           break;
+        case Cause_reload:
+          path_reload(path);
+          return stop_for(cause);
       }
     }
     path_step(path);
@@ -131,7 +134,7 @@ static Tracking printer_Printer_tracking(Printer *self) {
   Tracking tracking = {
     .sets_delivered = path->sets_stacked,
     .is_stapling = path->stapler.count > 0,
-    .tabs_pulled = path->pulled[TRAY_TAB],
+    .tabs_pulled = path->tabs_counted,
   };
   for (long long i = 0; i < path->collator.count; i++) {
     stet_push(&tracking.partial_set, tracked_of(&path->collator.sheets[i]));

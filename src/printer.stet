@@ -17,14 +17,16 @@ pub type Place = feeder | aligner | front | inverter | back | exit | bridge | co
 // What can go wrong.
 pub type Cause =
   | jam(Place)  // jams the paper that's at this place
+  | reload      // throws away the rest of the tab tray's part-used bank
 
 // Every cause, in the order that they happen within a tick.
-pub const causes: List<Cause> = Place.all.map(place => Cause.jam(place))
+pub const causes: List<Cause> = Place.all.map(place => Cause.jam(place)) + [Cause.reload]
 
 pub Cause is Shown {
   fn text(self) -> Text {
     match self {
       :jam(place) => place.name
+      :reload => "reload"
     }
   }
 }
@@ -32,6 +34,8 @@ pub Cause is Shown {
 // It happens at its first chance, at or after this tick.
 pub data Incident { cause: Cause, tick: Tick }
 pub type Tick = Int where it >= 0
+
+pub fn read_tick(text: Str) -> Tick? { Tick.of(try text.parse_digits(10)) }
 
 pub Incident is Shown {
   fn text(self) -> Text { "{@cause}@{@tick}" }
@@ -51,7 +55,7 @@ pub Jam is FromText {
 
   fn read(text: Str) -> Jam? {
     (place, some(tick)) = text.cut('@') else return none
-    Jam { place: try Place.from_name(place), tick: try Tick.of(try tick.parse_digits(10)) }
+    Jam { place: try Place.from_name(place), tick: try read_tick(tick) }
   }
 }
 
@@ -64,7 +68,7 @@ pub data Tracking {
   is_stapling: Bool,
   partial_set: List<Tracked>,  // in the collator, with the first sheet first
   in_flight: List<Tracked>,    // from the bridge back to the feeder
-  tabs_pulled: Size,
+  tabs_pulled: Size,           // since the tray was last loaded
 }
 
 // What a recovery decides.

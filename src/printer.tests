@@ -170,9 +170,9 @@ test "after any one jam, the controller keeps just the sheets that it's told to"
 
 type UpToNine = Int where 0 <= it <= 9
 
-// A jam some ticks after the one before, and a plan that needn't make sense.
+// An incident some ticks after the one before, and a plan that needn't make sense.
 data Mishap {
-  place: Place,
+  cause: Cause,
   delay: UpToNine,
   discards_partial_set: Bool,
   kept_in_flight: UpToNine,
@@ -180,14 +180,14 @@ data Mishap {
   tabs_to_skip: UpToNine,
 }
 
-test "the controller reports and does what the model does, whatever the jams and plans" (
+test "the controller reports and does what the model does, whatever the incidents and plans" (
   order: ShortOrder,
   mishaps: List<Mishap>,
 ) {
   var twins = Twins(order.job())
   for mishap in mishaps {
-    jam = jam_at(mishap.place, twins.model.meters().ticks + mishap.delay)
-    if not twins.run_to_stop([jam]) { return }
+    tick = twins.model.meters().ticks + mishap.delay
+    if not twins.run_to_stop([Incident { cause: mishap.cause, tick }]) { return }
 
     latest = twins.model.tracking().in_flight.last()?.serial else 0
     twins.restart(Plan {
@@ -207,7 +207,7 @@ fn Twins.would_hit_blind_spot(self, jam: Incident) -> Bool {
   loop {
     match model.run([jam]) {
       :delivered(_) => {}
-      :stopped(:jam(place)) => return model.is_blind_spot(place)
+      :stopped(cause) => return cause is :jam(place) and model.is_blind_spot(place)
       :finished => return false
     }
   }

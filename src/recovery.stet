@@ -1,4 +1,4 @@
-// The new jam recovery. It remembers nothing between jams, and isn't even told where the jam was.
+// The new recovery. It remembers nothing between stops, and only learns of one from the tracking.
 // It keeps the unbroken run of sheets that follows the last whole set, and reprints from there.
 
 import ./job { Job }

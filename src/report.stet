@@ -3,7 +3,7 @@
 import unicode
 import ./inspection { Booklet, Fault, Stack }
 import ./job { Count, Job, Stock }
-import ./printer { Image }
+import ./printer { Image, Plan }
 import ./sweep { Sweep, Tally }
 import ./trial { Stop, Trial }
 
@@ -52,17 +52,23 @@ fn job_line(job: Job) -> Text {
 
 fn story(job: Job, trial: Trial) -> Text {
   var text = ""
-  for stop in trial.stops { text += "  {stop_line(stop)}\n    {plan_line(job, stop)}\n" }
+  for stop in trial.stops { text += stop_lines(job, stop) }
   for incident in trial.missed { text += "  {incident} met no paper\n" }
   text + stack_lines(trial.stack)
 }
 
-fn stop_line(stop: Stop) -> Text {
-  "jam {stop.incident}: {counted(stop.in_flight, "sheet")} in flight, {stop.half_printed} half printed"
+fn stop_lines(job: Job, stop: Stop) -> Text {
+  title = match stop.incident.cause {
+    :jam(_) => "jam {stop.incident}"
+    :reload => "{stop.incident}"
+  }
+
+  plan = stop.plan else return "  {title}: not noticed\n"
+  caught = "{counted(stop.in_flight, "sheet")} in flight, {stop.half_printed} half printed"
+  "  {title}: {caught}\n    {plan_line(job, stop, plan)}\n"
 }
 
-fn plan_line(job: Job, stop: Stop) -> Text {
-  plan = stop.plan
+fn plan_line(job: Job, stop: Stop, plan: Plan) -> Text {
   var steps = List<Text>()
   if plan.discards_partial_set and stop.collated > 0 {
     steps.push("discard a partial set of {stop.collated}")

@@ -94,14 +94,15 @@ test "a plan is told by its steps that do something" {
     (false, 1, 2, 7, 0, "keep 2, resume at set 2 page 6"),
     (false, 2, 2, 8, 0, "keep 2, nothing left to print"),
   )
+  plan = Plan { discards_partial_set, kept_in_flight, resume_at, tabs_to_skip }
   stop = Stop {
     incident: jam_at(:feeder, 0),
     sets_delivered: 0,
     collated,
     in_flight: 2,
     half_printed: 0,
-    plan: Plan { discards_partial_set, kept_in_flight, resume_at, tabs_to_skip },
+    plan,
   }
 
-  expect plan_line(small_job(), stop) == line
+  expect plan_line(small_job(), stop, plan) == line
 }

@@ -35,6 +35,7 @@ pub fn run(job: Job) -> Sweep {
   clean_waste = trial.run(job, [], :new).wasted_sheets()
   var sweep = Sweep {}
   for cause in printer.causes {
+    if cause is not :jam(_) { continue }
     var tally = Tally {}, incident = Incident { cause, tick: 0 }
     loop {
       invariant sweep.total.with_new.wrong_stacks >= 0

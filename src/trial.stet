@@ -17,7 +17,7 @@ pub data Stop {
   collated: Size,
   in_flight: Size,
   half_printed: Size,
-  plan: Plan,
+  plan: Plan?,  // This is none if the recovery carried on unaware.
 }
 
 pub data Trial {
@@ -66,19 +66,28 @@ pub fn run(job: Job, incidents: [Incident], method: Recovery) -> Trial {
 
 fn recover(edit machine: printer.Printer, job: Job, cause: Cause, method: Recovery) -> Stop {
   // The controller restarts once, from the plan that's reported, which is the chosen recovery's.
-  claim Controller.restart.calls.map(call => call.args.plan) == [result.plan]
-  claim if method is :old { last Controller.old_plan returned result.plan }
+  claim if result.plan is some(made) {
+    Controller.restart.calls.map(call => call.args.plan) == [made]
+  } else {
+    Controller.restart never called
+  }
+
+  claim if method is :old and result.plan is some(made) { last Controller.old_plan returned made }
   claim if method is :new {
     last Controller.tracking returned seen and result.plan == recovery.plan(job, seen)
   }
 
+  // All that goes unanswered is a reload, by the old recovery.
+  claim (result.plan is none) == (method is :old and cause is :reload)
+
   tracking = machine.tracking()
-  plan = match (method, cause) {
+  plan: Plan? = match (method, cause) {
     (:old, :jam(place)) => machine.old_plan(place)
+    (:old, :reload) => none
     (:new, _) => recovery.plan(job, tracking)
   }
 
-  machine.restart(plan)
+  if plan is some(made) { machine.restart(made) }
 
   Stop {
     incident: Incident { cause, tick: machine.meters().ticks },

@@ -2,12 +2,15 @@
 
 import ./path_model { PathModel, count_stock }
 import ./printer { Tracking }
-import ./samples { EarlyTick, Order, ShortOrder, jam_at, layouts, small_job }
+import ./samples { EarlyTick, Order, ShortOrder, jam_at, layouts, reload_at, small_job }
 
 fn expect_rules_kept(job: Job, incidents: [Incident]) {
   trial = run(job, incidents, :new)
   expect trial.stack.is_right(job)
-  expect trial.stops.all(stop => stop.plan.resume_at >= stop.sets_delivered * job.leaves.size)
+  for stop in trial.stops {
+    expect stop.plan is some(plan) and plan.resume_at >= stop.sets_delivered * job.leaves.size
+  }
+
   expect trial.stops.size + trial.missed.size == incidents.size
   expect trial.meters.pulled.tabs % job.cuts == 0  // The next job starts on a fresh bank.
   expect_stock_adds_up(job, trial)
@@ -39,20 +42,23 @@ test "the new recovery gets over every pair of jams in some small jobs" {
   }
 }
 
-test "the new recovery gets over any jams, and both account for all their stock" (
+test "the new recovery gets over any incidents, and both account for all their stock" (
   order: Order,
   hits: List<(Place, EarlyTick)>,
+  reloads: List<EarlyTick>,
 ) {
   job = order.job()
-  jams = hits.map(((place, tick)) => jam_at(place, tick))
-  expect_rules_kept(job, jams)
-  expect_stock_adds_up(job, run(job, jams, :old))
+  incidents =
+    hits.map(((place, tick)) => jam_at(place, tick)) + reloads.map(tick => reload_at(tick))
+  expect_rules_kept(job, incidents)
+  expect_stock_adds_up(job, run(job, incidents, :old))
 }
 
 // The order of incidents within a tick.
 fn turn_of(cause: Cause) -> Int {
   match cause {
     :jam(place) => Int(place)
+    :reload => Place.all.size
   }
 }
 
@@ -76,11 +82,14 @@ fn expect_model_agrees(job: Job, incidents: [Incident], method: Recovery) {
         expect stop.sets_delivered == found.sets_delivered
         expect stop.collated == found.partial_set.size and stop.in_flight == found.in_flight.size
 
-        :jam(place) = cause
-        ahead = model.in_flight_past(place)
-        model.restart(stop.plan)
+        ahead = match cause {
+          :jam(place) => model.in_flight_past(place)
+          :reload => found.in_flight
+        }
+
+        if stop.plan is some(plan) { model.restart(plan) }
         if method is :new {
-          expect_good_sheets_kept(place, ahead, found, model.tracking())
+          expect_good_sheets_kept(cause, ahead, found, model.tracking())
         }
       }
       :finished => break
@@ -98,17 +107,19 @@ fn expect_model_agrees(job: Job, incidents: [Incident], method: Recovery) {
 }
 
 // This goes by where the jam was, which the new recovery is never told.
-fn expect_good_sheets_kept(place: Place, ahead: [Tracked], before: Tracking, after: Tracking) {
+fn expect_good_sheets_kept(cause: Cause, ahead: [Tracked], before: Tracking, after: Tracking) {
   expect after.in_flight.first_items(ahead.size) == ahead
-  if place is not :collator | :stapler { expect after.partial_set == before.partial_set }
+  if cause is not :jam(:collator | :stapler) { expect after.partial_set == before.partial_set }
 }
 
 test "the model sees the same stops and waste of each stock, and no good sheet thrown away" (
   order: ShortOrder,
   hits: List<(Place, EarlyTick)>,
+  reloads: List<EarlyTick>,
 ) {
-  jams = hits.map(((place, tick)) => jam_at(place, tick))
-  for method in Recovery.all { expect_model_agrees(order.job(), jams, method) }
+  incidents =
+    hits.map(((place, tick)) => jam_at(place, tick)) + reloads.map(tick => reload_at(tick))
+  for method in Recovery.all { expect_model_agrees(order.job(), incidents, method) }
 }
 
 test "the model agrees about every single jam in some small jobs" {
@@ -168,4 +179,13 @@ test "a set that never gets its last sheet counts as waste" {
   trial = run(small_job(), [jam_at(:bridge, 16)], :old)
   expect trial.stack.booklets.size == 1
   expect trial.meters.wasted == printer.SheetCounts { plain: 2, covers: 1, tabs: 5 }
+}
+
+test "a reload gets a plan even if it throws nothing away, until the job is over" {
+  // The tray is at the start of a bank at ticks 0 and 19, and the job is over at 20.
+  trial = run(small_job(), [reload_at(20), reload_at(19), reload_at(0), reload_at(0)], :new)
+  expect trial.stops.map(stop => stop.incident) == [reload_at(0), reload_at(0), reload_at(19)]
+  expect trial.stops.all(stop => stop.plan?.tabs_to_skip == 0)
+  expect trial.missed == [reload_at(20)]
+  expect trial.meters == run(small_job(), [], :new).meters
 }
