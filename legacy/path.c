@@ -88,7 +88,8 @@ static void pull(struct path *p, int tray, long long serial)
     s->tray = tray;
     if (tray == TRAY_TAB) {
         s->cut = (int)(p->pulled[tray] % p->ncuts) + 1;
-        p->tabs_counted++;
+        s->counted_cut = (int)(p->tabs_counted++ % p->ncuts) + 1;
+        s->load = p->load;
     }
     p->pulled[tray]++;
 }
@@ -168,6 +169,22 @@ void path_step(struct path *p)
         pile_waste(p, &p->collator);
 }
 
+/* Only now does the controller learn that the rest of that load's tabs are one further on. */
+static void find_second_sheet(struct path *p, int at)
+{
+    const struct sheet *pair = &p->station[at];
+    struct sheet *s;
+
+    p->wasted[pair->tray]++;
+    if (pair->tray != TRAY_TAB)
+        return;
+    for (s = p->station; s < pair; s++)
+        if (s->tray == TRAY_TAB && s->load == pair->load)
+            s->counted_cut = s->counted_cut % p->ncuts + 1;
+    if (p->load == pair->load)
+        p->tabs_counted++;
+}
+
 int path_jam(struct path *p, int at)
 {
     if (at == AT_STAPLER) {
@@ -183,9 +200,27 @@ int path_jam(struct path *p, int at)
         if (!p->station[at].present)
             return 0;
         p->wasted[p->station[at].tray]++;
+        if (p->station[at].doubled)
+            find_second_sheet(p, at);
         p->station[at].present = 0;
     }
     return 1;
+}
+
+int path_double(struct path *p)
+{
+    struct sheet *s = &p->station[AT_FEEDER];
+
+    if (!s->present || s->doubled)
+        return 0;
+    s->doubled = 1;
+    p->pulled[s->tray]++;
+    return 1;
+}
+
+int path_sense(struct path *p)
+{
+    return p->station[AT_EXIT].doubled && path_jam(p, AT_EXIT);
 }
 
 void path_reload(struct path *p)
@@ -194,6 +229,7 @@ void path_reload(struct path *p)
 
     p->pulled[TRAY_TAB] += rest;
     p->wasted[TRAY_TAB] += rest;
+    p->load++;
     p->tabs_counted = 0;
 }
 

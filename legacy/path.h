@@ -35,8 +35,11 @@ struct sheet {
     long long serial;
     int tray;
     int cut; /* the tab's position, from 1, if this is tab stock */
+    int counted_cut; /* the position that the controller takes it to have */
+    long long load;  /* the tab tray's, when this was pulled */
     struct image front, back;
     int creased;
+    int doubled; /* a second sheet is stuck to it, which no recovery may be told */
 };
 
 /* Whether a station holds a sheet that is bound for a booklet. */
@@ -64,7 +67,8 @@ struct path {
     long long sets_stacked;
 
     long long pulled[NTRAYS], wasted[NTRAYS]; /* both include the tabs that a reload throws away */
-    long long tabs_counted; /* pulled since the tab tray was last loaded */
+    long long load;         /* how many times the tab tray has been reloaded */
+    long long tabs_counted; /* those of this load that the controller knows to have gone */
 };
 
 /* How to carry on after a jam. */
@@ -85,8 +89,18 @@ void path_step(struct path *p);
 /* Jams the paper at one place. Returns 0, and does nothing, if there is none. */
 int path_jam(struct path *p, int at);
 
+/*
+ * Makes this tick's pull drag a second sheet along. Call it before the tick's jams and reloads.
+ * Returns 0, and does nothing, unless the feeder holds a single sheet.
+ */
+int path_double(struct path *p);
+
+/* Reads the exit's sensor. Returns 1 if it found a pair, which is then destroyed. */
+int path_sense(struct path *p);
+
 /* Throws away the rest of any part-used bank of tabs. */
 void path_reload(struct path *p);
+
 void path_restart(struct path *p, const struct restart *r);
 
 #endif

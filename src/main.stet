@@ -1,5 +1,5 @@
 // unjam compare PART... [--sets N] [--cuts N] [--jam PLACE@TICK]... [--random N] [--seed N]
-//                       [--reload TICK]...
+//                       [--double TICK]... [--reload TICK]...
 // unjam sweep PART... [--sets N] [--cuts N]
 //
 // Exits with 1 if the new recovery delivers a wrong stack, 2 for a bad command line, and 3 if
@@ -30,13 +30,17 @@ type Parts = List<Part> where it.size > 0
 data Incidents {
   // jam the feeder, aligner, front, inverter, back, exit, bridge, collator or stapler
   jams: List<Jam>,
+  doubles: List<TickOption>,  // make the next sheet that's pulled drag a second one along
   reloads: List<TickOption>,  // reload the tab tray, and throw away its part-used bank
   random: Size = 0,           // add this many jams at random
   seed: Int = 1,              // the same seed gives the same random jams
 }
 
 Options is cli.Cli { command as "COMMAND" }
-Incidents is cli.Cli { jams as "--jam PLACE@TICK", reloads as "--reload TICK" }
+
+Incidents is cli.Cli {
+  jams as "--jam PLACE@TICK", doubles as "--double TICK", reloads as "--reload TICK"
+}
 
 // This is read as a jam's tick is. An Int option would also accept a sign.
 data TickOption { tick: Tick }
@@ -53,6 +57,7 @@ TickOption is FromText {
 
 spec fn Incidents.along_with(self, drawn: [Jam]) -> [Incident] {
   (@jams + drawn).map(jam => Incident { cause: :jam(jam.place), tick: jam.tick })
+    + @doubles.map(at => Incident { cause: :double, tick: at.tick })
     + @reloads.map(at => Incident { cause: :reload, tick: at.tick })
 }
 
@@ -76,6 +81,7 @@ fn compare(job: Job, options: Incidents) -> Outcome {
 
   jams = options.jams + trial.random_jams(job, options.random, options.seed)
   incidents = jams.map(jam => jam.incident())
+    + options.doubles.map(at => Incident { cause: :double, tick: at.tick })
     + options.reloads.map(at => Incident { cause: :reload, tick: at.tick })
   with_old = trial.run(job, incidents, :old)
   with_new = trial.run(job, incidents, :new)

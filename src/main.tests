@@ -258,7 +258,7 @@ test "only the new recovery notices a reload" with scenarios {
 }
 
 test "the tray's options accept just the ticks that a jam does" with scenarios {
-  option = "--reload"
+  option = each("--double", "--reload")
   with_tool(() => {
     for tick in ["0", "007", "9223372036854775807"] {
       expect run_command("compare 1 --jam exit@{tick} {option} {tick}").exit_code == 0
@@ -270,4 +270,64 @@ test "the tray's options accept just the ticks that a jam does" with scenarios {
       expect outcome.exit_code == 2 and outcome.stderr.contains("{option} has to be a tick")
     }
   })
+}
+
+test "the sensor finds a double feed, and only the new recovery counts its second tab"
+    with scenarios {
+  stdout = """
+    2 sets of 15 pages on 9 sheets, with 2 dividers on 5-cut tabs
+
+    Old recovery (C)
+      double feed@7: 6 sheets in flight, 2 half printed
+        keep 1, purge 5, skip 3 tabs, resume at set 1 page 3
+      sets 1-2: FAULTY, page 3 is on tab 2, not tab 1
+
+    New recovery
+      double feed@7: 6 sheets in flight, 2 half printed
+        keep 1, purge 5, skip 2 tabs, resume at set 1 page 3
+      sets 1-2: good
+
+                                    old    new
+    stack                         WRONG  right
+      good sets                     0/2    2/2
+      faulty                          2      0
+      repeated                        0      0
+    wasted sheets                    34     15
+      plain                           4      4
+      covers                          0      0
+      tabs                           12     11
+      in faulty or repeated sets     18      0
+
+    """
+  expect_report("compare {tabbed_job} --double 2", stdout)
+}
+
+test "the sensor stops the printer for a pair of spare tabs too" with scenarios {
+  stdout = """
+    2 sets of 15 pages on 9 sheets, with 2 dividers on 5-cut tabs
+
+    Old recovery (C)
+      double feed@16: 4 sheets in flight, 0 half printed
+        keep 1, purge 3, skip 4 tabs, resume at set 2 page 3
+      set 1: good
+      set 2: FAULTY, page 3 is on tab 2, not tab 1
+
+    New recovery
+      double feed@16: 4 sheets in flight, 0 half printed
+        keep 1, purge 3, skip 3 tabs, resume at set 2 page 3
+      sets 1-2: good
+
+                                    old    new
+    stack                         WRONG  right
+      good sets                     1/2    2/2
+      faulty                          1      0
+      repeated                        0      0
+    wasted sheets                    23     13
+      plain                           2      2
+      covers                          0      0
+      tabs                           12     11
+      in faulty or repeated sets      9      0
+
+    """
+  expect_report("compare {tabbed_job} --double 11", stdout)
 }

@@ -9,7 +9,8 @@ import ./printer {
 
 const staple_ticks = 3
 
-type Location = engine | collator | stapler | stack | bin
+// A double feed's second sheet is hidden behind the one before it, until that one is destroyed.
+type Location = engine | hidden | collator | stapler | stack | bin
 
 // A sheet with no serial is bound for the purge tray.
 data Sheet {
@@ -19,6 +20,10 @@ data Sheet {
   load: Int,  // how many reloads came before it
   at: Location,
   is_creased: Bool = false,
+}
+
+fn Sheet.is_known_tab_of(self, load: Int) -> Bool {
+  @stock is :tab(_) and @load == load and @at is not :hidden
 }
 
 pub type PathModel {
@@ -36,9 +41,15 @@ pub fn PathModel.new(job: Job) -> PathModel { PathModel { job } }
 
 pub fn PathModel.run(edit self, incidents: [Incident]) -> Event {
   while @has_more_to_feed() or @sheets.any(sheet => sheet.at is :engine | :collator | :stapler) {
+    if @sheet_at(:exit) is some(at) and @hidden_behind(at) is not none {
+      @destroy(at)
+      return :stopped(:double)
+    }
+
     for incident in incidents {
       if incident.tick > @tick { continue }
       match incident.cause {
+        :double => if @try_to_double() { return :doubled }
         :jam(place) => if @try_to_jam(place) { return :stopped(:jam(place)) }
         :reload => {
           @reload()
@@ -72,7 +83,7 @@ pub fn PathModel.tracking(self) -> Tracking {
     is_stapling: @has_paper_in(:stapler),
     partial_set: @tracked_in(:collator),
     in_flight: @tracked_in(:engine),
-    tabs_pulled: @sheets.count(sheet => sheet.stock is :tab(_) and sheet.load == @reloads),
+    tabs_pulled: @sheets.count(sheet => sheet.is_known_tab_of(@reloads)),
   }
 }
 
@@ -83,6 +94,8 @@ pub fn PathModel.meters(self) -> Meters {
     wasted: count_stock(@sheets.filter(sheet => sheet.at is :bin).map(sheet => sheet.stock)),
   }
 }
+
+pub fn PathModel.hidden_sheets(self) -> Int { @sheets.count(sheet => sheet.at is :hidden) }
 
 // The sheets in flight that have already passed this place.
 pub fn PathModel.in_flight_past(self, place: Place) -> List<Tracked> {
@@ -194,11 +207,29 @@ fn PathModel.try_to_jam(edit self, place: Place) -> Bool {
     }
     else => {
       at = @sheet_at(place) else return false
-      @sheets[at].at = :bin
+      @destroy(at)
     }
   }
 
   true
+}
+
+// Returns false unless a single sheet has just been pulled.
+fn PathModel.try_to_double(edit self) -> Bool {
+  at = @sheet_at(:feeder) else return false
+  if @hidden_behind(at) is not none { return false }
+  stock = @sheets[at].stock
+  @pull(if stock is :tab(_) { @top_tab() } else { stock }, serial: none, to: :hidden)
+  true
+}
+
+fn PathModel.destroy(edit self, at: Int) {
+  @sheets[at].at = :bin
+  if @hidden_behind(at) is some(second) { @sheets[second].at = :bin }
+}
+
+fn PathModel.hidden_behind(self, at: Int) -> Int? {
+  if @sheets.get(at + 1)?.at == :hidden { at + 1 } else { none }
 }
 
 fn PathModel.sheet_at(self, station: Place) -> Int? {
@@ -219,13 +250,21 @@ fn PathModel.tracked_in(self, location: Location) -> List<Tracked> {
   @sheets.filter(sheet => sheet.at == location).filter_map(sheet => @tracked(sheet))
 }
 
+// In the engine, a tab is taken to follow those of its load that anyone knows of.
+fn PathModel.supposed_stock(self, sheet: Sheet) -> Stock {
+  if sheet.stock is not :tab(_) { return sheet.stock }
+  earlier =
+    @sheets.count(other => other.pulled_at < sheet.pulled_at and other.is_known_tab_of(sheet.load))
+  :tab(earlier % @job.cuts + 1)
+}
+
 fn PathModel.tracked(self, sheet: Sheet) -> Tracked? {
   serial = try sheet.serial
   leaf = @job.leaves[serial % @job.leaves.size]
   set = serial / @job.leaves.size + 1
   traveled = @tick - sheet.pulled_at
   paper = Paper {
-    stock: sheet.stock,
+    stock: if sheet.at is :engine { @supposed_stock(sheet) } else { sheet.stock },
     front: if traveled >= Int(Place.front) { Image { set, page: leaf.front } } else { none },
     back: if traveled >= Int(Place.back) {
       leaf.back.map(page => Image { set, page })

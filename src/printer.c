@@ -44,8 +44,11 @@ static Paper paper_of(const struct sheet *sheet) {
   };
 }
 
+// The controller can't see a tab's position, and goes by its own count.
 static Tracked tracked_of(const struct sheet *sheet) {
-  return (Tracked){.serial = sheet->serial, .paper = paper_of(sheet)};
+  Tracked tracked = {.serial = sheet->serial, .paper = paper_of(sheet)};
+  if (sheet->tray == TRAY_TAB) tracked.paper.stock.tab = sheet->counted_cut;
+  return tracked;
 }
 
 static SheetCounts counts_of(const long long by_tray[NTRAYS]) {
@@ -89,10 +92,14 @@ static void printer_free_Printer(Printer *self) {
 static Event printer_Printer_run(Printer *self, IncidentList incidents) {
   struct path *path = &self->path;
   while (path_busy(path)) {
+    if (path_sense(path)) return stop_for((Cause){.kind = Cause_double});
     for (size_t i = 0; i < incidents.size; i++) {
       if (incidents.data[i].tick > path->tick) continue;
       Cause cause = incidents.data[i].cause;
       switch (cause.kind) {
+        case Cause_double:
+          if (path_double(path)) return (Event){.kind = Event_doubled};
+          break;
         case Cause_jam:
           if (path_jam(path, cause.jam)) return stop_for(cause);
           break;

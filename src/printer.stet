@@ -16,15 +16,18 @@ pub type Place = feeder | aligner | front | inverter | back | exit | bridge | co
 
 // What can go wrong.
 pub type Cause =
+  | double      // makes the sheet that's being pulled drag the next one along
   | jam(Place)  // jams the paper that's at this place
   | reload      // throws away the rest of the tab tray's part-used bank
 
 // Every cause, in the order that they happen within a tick.
-pub const causes: List<Cause> = Place.all.map(place => Cause.jam(place)) + [Cause.reload]
+pub const causes: List<Cause> =
+  [Cause.double] + Place.all.map(place => Cause.jam(place)) + [Cause.reload]
 
 pub Cause is Shown {
   fn text(self) -> Text {
     match self {
+      :double => "double"
       :jam(place) => place.name
       :reload => "reload"
     }
@@ -62,7 +65,8 @@ pub Jam is FromText {
 // A sheet that's bound for a booklet. Serials count the job's sheets from 0, through all its sets.
 pub data Tracked { serial: Int, paper: Paper }
 
-// The controller's sheet tracking. It leaves out what's already bound for the purge tray.
+// The controller's sheet tracking. It leaves out what's already bound for the purge tray. Its tab
+// positions and its count of tabs allow for a double feed's second sheet only once that's found.
 pub data Tracking {
   sets_delivered: Size,
   is_stapling: Bool,
@@ -79,7 +83,11 @@ pub data Plan {
   tabs_to_skip: Size,    // purged just before the next divider, or else when the job ends
 }
 
-pub type Event = delivered(List<Paper>) | stopped(Cause) | finished
+pub type Event =
+  | delivered(List<Paper>)
+  | doubled         // A double feed has been injected. The printer doesn't know, and runs on.
+  | stopped(Cause)  // For a double feed, this is when the exit's sensor finds it.
+  | finished
 
 pub foreign type Printer
 
@@ -87,7 +95,8 @@ pub port Controller {
   Printer.open(leaves: [Leaf], sets: Count, cuts: Count) -> Printer
     require 1 <= leaves.size <= 2_147_483_647
 
-  // Steps the paper path until something happens. Of two incidents that are due, the first happens.
+  // Steps the paper path until something happens. Of two incidents that are due, the first happens,
+  // so list them in the order of `causes`.
   Printer.run(edit self, incidents: [Incident]) -> Event
 
   // Asks the controller's own recovery what to do.

@@ -79,6 +79,7 @@ fn old_stack(place: Place, tick: Tick) -> List<List<Paper>> {
   loop {
     match printer.run(jams) {
       :delivered(papers) => stack.push(papers)
+      :doubled => panic("no double feed was asked for")
       :stopped(_) => {
         jams.clear()
         plan = printer.old_plan(place)
@@ -128,13 +129,13 @@ fn Twins.expect_same_reports(self) {
   expect @printer.meters() == @model.meters()
 }
 
-// Returns true at a stop, and false at the end of the job.
-fn Twins.run_to_stop(edit self, incidents: [Incident]) -> Bool {
+// Returns true at a stop or a double feed, and false at the end of the job.
+fn Twins.run_to_incident(edit self, incidents: [Incident]) -> Bool {
   loop {
     event = @printer.run(incidents)
     expect event == @model.run(incidents)
     @expect_same_reports()
-    :delivered(papers) = event else return event is :stopped(_)
+    :delivered(papers) = event else return event is not :finished
     @stack.add(@job, papers)
   }
 }
@@ -152,7 +153,7 @@ test "after any one jam, the controller keeps just the sheets that it's told to"
   for tick in 0..=30 {  // Each of these jobs is over by then.
     for kept_in_flight in 0..=7 {
       var twins = Twins(job)
-      if not twins.run_to_stop([jam_at(place, tick)]) { return }
+      if not twins.run_to_incident([jam_at(place, tick)]) { return }
       before = twins.printer.tracking()
       if kept_in_flight > before.in_flight.size { break }
 
@@ -163,7 +164,7 @@ test "after any one jam, the controller keeps just the sheets that it's told to"
         in_flight: before.in_flight[..kept_in_flight],
       }
 
-      expect not twins.run_to_stop([])
+      expect not twins.run_to_incident([])
     }
   }
 }
@@ -186,8 +187,10 @@ test "the controller reports and does what the model does, whatever the incident
 ) {
   var twins = Twins(order.job())
   for mishap in mishaps {
-    tick = twins.model.meters().ticks + mishap.delay
-    if not twins.run_to_stop([Incident { cause: mishap.cause, tick }]) { return }
+    // It's too late to double this tick's pull.
+    soonest = twins.model.meters().ticks + if mishap.cause is :double { 1 } else { 0 }
+    tick = soonest + mishap.delay
+    if not twins.run_to_incident([Incident { cause: mishap.cause, tick }]) { return }
 
     latest = twins.model.tracking().in_flight.last()?.serial else 0
     twins.restart(Plan {
@@ -198,7 +201,8 @@ test "the controller reports and does what the model does, whatever the incident
     })
   }
 
-  expect not twins.run_to_stop([])
+  for _ in 0..twins.model.hidden_sheets() { expect twins.run_to_incident([]) }
+  expect not twins.run_to_incident([])
 }
 
 // Looks ahead on a copy of the model.
@@ -206,7 +210,7 @@ fn Twins.would_hit_blind_spot(self, jam: Incident) -> Bool {
   var model = copy @model
   loop {
     match model.run([jam]) {
-      :delivered(_) => {}
+      :delivered(_) | :doubled => {}
       :stopped(cause) => return cause is :jam(place) and model.is_blind_spot(place)
       :finished => return false
     }
@@ -216,14 +220,14 @@ fn Twins.would_hit_blind_spot(self, jam: Incident) -> Bool {
 // The jam is left out if it would hit a blind spot.
 fn Twins.jam_old_recovery(edit self, place: Place, tick: Tick) {
   jam = jam_at(place, tick)
-  if not @would_hit_blind_spot(jam) and @run_to_stop([jam]) {
+  if not @would_hit_blind_spot(jam) and @run_to_incident([jam]) {
     plan = @printer.old_plan(place)
     @restart(plan)
   }
 }
 
 fn Twins.expect_right_stack(edit self) {
-  expect not @run_to_stop([])
+  expect not @run_to_incident([])
   expect @stack.is_right(@job)
 }
 

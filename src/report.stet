@@ -59,6 +59,7 @@ fn story(job: Job, trial: Trial) -> Text {
 
 fn stop_lines(job: Job, stop: Stop) -> Text {
   title = match stop.incident.cause {
+    :double => "double feed@{stop.incident.tick}"
     :jam(_) => "jam {stop.incident}"
     :reload => "{stop.incident}"
   }

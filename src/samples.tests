@@ -7,6 +7,7 @@ import ./printer { Image, Incident, Paper, Place, Tick }
 pub fn small_job() -> Job { Job([:cover, :divider, :body(3)], sets: 2, cuts: 3) }
 
 pub fn jam_at(place: Place, tick: Tick) -> Incident { Incident { cause: :jam(place), tick } }
+pub fn double_at(tick: Tick) -> Incident { Incident { cause: :double, tick } }
 pub fn reload_at(tick: Tick) -> Incident { Incident { cause: :reload, tick } }
 
 pub fn image(set: Count, page: Count) -> Image { Image { set, page } }

@@ -10,7 +10,8 @@ import ./recovery
 
 pub type Recovery = old | new
 
-// An incident that happened, what it caught and what was done about it.
+// An incident that happened, what it caught and what was done about it. A double feed has the tick
+// at which the sensor found it, and has no Stop of its own if a jam found it first.
 pub data Stop {
   incident: Incident,
   sets_delivered: Size,
@@ -53,8 +54,9 @@ pub fn run(job: Job, incidents: [Incident], method: Recovery) -> Trial {
   loop {
     match machine.run(schedule.next_incidents()) {
       :delivered(papers) => stack.add(job, papers)
+      :doubled => schedule.remove_next(:double)
       :stopped(cause) => {
-        schedule.remove_next(cause)
+        if cause is not :double { schedule.remove_next(cause) }
         stops.push(recover(edit machine, job, cause, method))
       }
       :finished => break
@@ -82,6 +84,7 @@ fn recover(edit machine: printer.Printer, job: Job, cause: Cause, method: Recove
 
   tracking = machine.tracking()
   plan: Plan? = match (method, cause) {
+    (:old, :double) => machine.old_plan(:exit)
     (:old, :jam(place)) => machine.old_plan(place)
     (:old, :reload) => none
     (:new, _) => recovery.plan(job, tracking)

@@ -2,7 +2,7 @@
 
 import ./path_model { PathModel, count_stock }
 import ./printer { Tracking }
-import ./samples { EarlyTick, Order, ShortOrder, jam_at, layouts, reload_at, small_job }
+import ./samples { EarlyTick, Order, ShortOrder, double_at, jam_at, layouts, reload_at, small_job }
 
 fn expect_rules_kept(job: Job, incidents: [Incident]) {
   trial = run(job, incidents, :new)
@@ -11,7 +11,12 @@ fn expect_rules_kept(job: Job, incidents: [Incident]) {
     expect stop.plan is some(plan) and plan.resume_at >= stop.sets_delivered * job.leaves.size
   }
 
-  expect trial.stops.size + trial.missed.size == incidents.size
+  // Each incident is reported once, except for a double feed that a jam found.
+  reported = trial.stops.map(stop => stop.incident) + trial.missed
+  expect reported.count(one => one.cause != :double) == incidents.count(one => one.cause != :double)
+  jams = trial.stops.count(stop => stop.incident.cause is :jam(_))
+  expect 0 <= incidents.size - reported.size <= jams
+
   expect trial.meters.pulled.tabs % job.cuts == 0  // The next job starts on a fresh bank.
   expect_stock_adds_up(job, trial)
 
@@ -45,11 +50,13 @@ test "the new recovery gets over every pair of jams in some small jobs" {
 test "the new recovery gets over any incidents, and both account for all their stock" (
   order: Order,
   hits: List<(Place, EarlyTick)>,
+  doubles: List<EarlyTick>,
   reloads: List<EarlyTick>,
 ) {
   job = order.job()
-  incidents =
-    hits.map(((place, tick)) => jam_at(place, tick)) + reloads.map(tick => reload_at(tick))
+  incidents = hits.map(((place, tick)) => jam_at(place, tick))
+    + doubles.map(tick => double_at(tick))
+    + reloads.map(tick => reload_at(tick))
   expect_rules_kept(job, incidents)
   expect_stock_adds_up(job, run(job, incidents, :old))
 }
@@ -57,9 +64,14 @@ test "the new recovery gets over any incidents, and both account for all their s
 // The order of incidents within a tick.
 fn turn_of(cause: Cause) -> Int {
   match cause {
+    :double => -1
     :jam(place) => Int(place)
     :reload => Place.all.size
   }
+}
+
+fn use_up(edit waiting: List<Incident>, cause: Cause) {
+  waiting.remove(waiting.find_where(next => next.cause == cause) else panic("it was asked for"))
 }
 
 // Gives the model the same incidents and the trial's plans, and expects it to see what the trial
@@ -72,10 +84,9 @@ fn expect_model_agrees(job: Job, incidents: [Incident], method: Recovery) {
   loop {
     match model.run(waiting) {
       :delivered(papers) => delivered.extend(papers)
+      :doubled => use_up(edit waiting, :double)
       :stopped(cause) => {
-        waiting.remove(
-          waiting.find_where(next => next.cause == cause) else panic("it was asked for")
-        )
+        if cause is not :double { use_up(edit waiting, cause) }
         stop = stops.remove(0)
         found = model.tracking()
         expect stop.incident == Incident { cause, tick: model.meters().ticks }
@@ -83,6 +94,7 @@ fn expect_model_agrees(job: Job, incidents: [Incident], method: Recovery) {
         expect stop.collated == found.partial_set.size and stop.in_flight == found.in_flight.size
 
         ahead = match cause {
+          :double => model.in_flight_past(:exit)
           :jam(place) => model.in_flight_past(place)
           :reload => found.in_flight
         }
@@ -115,10 +127,12 @@ fn expect_good_sheets_kept(cause: Cause, ahead: [Tracked], before: Tracking, aft
 test "the model sees the same stops and waste of each stock, and no good sheet thrown away" (
   order: ShortOrder,
   hits: List<(Place, EarlyTick)>,
+  doubles: List<EarlyTick>,
   reloads: List<EarlyTick>,
 ) {
-  incidents =
-    hits.map(((place, tick)) => jam_at(place, tick)) + reloads.map(tick => reload_at(tick))
+  incidents = hits.map(((place, tick)) => jam_at(place, tick))
+    + doubles.map(tick => double_at(tick))
+    + reloads.map(tick => reload_at(tick))
   for method in Recovery.all { expect_model_agrees(order.job(), incidents, method) }
 }
 
