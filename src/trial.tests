@@ -2,7 +2,9 @@
 
 import ./path_model { PathModel, count_stock }
 import ./printer { Tracking }
-import ./samples { EarlyTick, Order, ShortOrder, double_at, jam_at, layouts, reload_at, small_job }
+import ./samples {
+  EarlyTick, Few, Order, ShortOrder, double_at, jam_at, layouts, reload_at, small_job,
+}
 
 fn expect_rules_kept(job: Job, incidents: [Incident]) {
   trial = run(job, incidents, :new)
@@ -35,14 +37,14 @@ fn expect_stock_adds_up(job: Job, trial: Trial) {
     == good * job.leaves.size + trial.wasted_sheets()
 }
 
-test "the new recovery gets over every pair of jams in some small jobs" {
+test "the new recovery gets over every pair of incidents in some small jobs" {
   set_time_limit(120s)
   job = Job(each(layouts), sets: 2, cuts: 3)
-  first_place = each(Place.all)
+  first_cause = each(printer.causes)
   for first_tick in 0..=run(job, [], :new).meters.ticks {
-    first = jam_at(first_place, first_tick)
+    first = Incident { cause: first_cause, tick: first_tick }
     for tick in first_tick..=run(job, [first], :new).meters.ticks {
-      for place in Place.all { expect_rules_kept(job, [first, jam_at(place, tick)]) }
+      for cause in printer.causes { expect_rules_kept(job, [first, Incident { cause, tick }]) }
     }
   }
 }
@@ -136,11 +138,11 @@ test "the model sees the same stops and waste of each stock, and no good sheet t
   for method in Recovery.all { expect_model_agrees(order.job(), incidents, method) }
 }
 
-test "the model agrees about every single jam in some small jobs" {
+test "the model agrees about every single incident in some small jobs" {
   job = Job(each(layouts), sets: 3, cuts: 3)
   method = each(Recovery.all)
   for tick in 0..=run(job, [], :new).meters.ticks {
-    for place in Place.all { expect_model_agrees(job, [jam_at(place, tick)], method) }
+    for cause in printer.causes { expect_model_agrees(job, [Incident { cause, tick }], method) }
   }
 }
 
@@ -202,4 +204,64 @@ test "a reload gets a plan even if it throws nothing away, until the job is over
   expect trial.stops.all(stop => stop.plan?.tabs_to_skip == 0)
   expect trial.missed == [reload_at(20)]
   expect trial.meters == run(small_job(), [], :new).meters
+}
+
+test "each pull uses up one double feed, the earliest, and both sheets are wasted" {
+  // The only sheet is pulled at tick 1, and again after each stop, at ticks 7 and 13.
+  job = Job([:cover], sets: 1, cuts: 5)
+  trial = run(job, [double_at(14), double_at(1), double_at(0)], each(Recovery.all))
+  expect trial.stops.map(stop => stop.incident) == [double_at(6), double_at(12)]
+  expect trial.missed == [double_at(14)]
+  expect trial.meters.wasted == printer.SheetCounts { covers: 4 } and trial.stack.is_right(job)
+}
+
+test "a divider behind a pair of spare tabs is kept only if a reload came between them" {
+  // The last spare tab is pulled at tick 7, and the second set's divider at 8.
+  (reload_tick, resume_at) = each((0, 5), (7, 8), (8, 5))
+  stop = run(small_job(), [double_at(7), reload_at(reload_tick)], :new).stops.last()
+  expect stop?.incident == double_at(12) and stop?.plan?.resume_at == resume_at
+}
+
+// A jam can find the second pair before the first is found, and a reload can come between them.
+test "the new recovery gets over two pairs of tabs in the path, with a reload and a jam" {
+  job = Job([:divider, :divider], sets: 4, cuts: each(2, 3))
+  doubles: List<Incident> = [double_at(3), double_at(each(4..=7))]
+  for reload_tick in 3..=9 {
+    for jam_tick in 3..=8 {
+      for place in Place.all[..7] {
+        incidents = doubles + [reload_at(reload_tick), jam_at(place, jam_tick)]
+        expect_rules_kept(job, incidents)
+        expect_model_agrees(job, incidents, :new)
+      }
+    }
+  }
+}
+
+// This compares two real runs, so it doesn't rely on the model's idea of what's known.
+test "until a pair is found, every stop and plan is as it would be without it" (
+  order: Order,
+  pulled_at: Few,
+  others: List<(Cause, Few)>,
+) {
+  job = Order { ..order, sets: 7 }.job()  // So a sheet is pulled at each of the first seven ticks.
+
+  // Nothing else happens before the pair is pulled, and no other double feed competes for its pull.
+  later = others.map(((cause, delay)) => Incident {
+    cause,
+    tick: pulled_at + if cause is :double { delay } else { delay - 1 },
+  })
+
+  for method in Recovery.all {
+    without_pair = run(job, later, method).stops
+    for at, stop in run(job, [double_at(pulled_at)] + later, method).stops {
+      hit: Place? = match stop.incident.cause {
+        :double => :exit
+        :jam(place) => place
+        :reload => none
+      }
+
+      if hit is some(place) and stop.incident.tick == pulled_at + Int(place) { break }
+      expect stop == without_pair[at]
+    }
+  }
 }
