@@ -1,6 +1,6 @@
 // unjam compare PART... [--sets N] [--cuts N] [--jam PLACE@TICK]... [--random N] [--seed N]
 //                       [--double TICK]... [--reload TICK]...
-// unjam sweep PART... [--sets N] [--cuts N]
+// unjam sweep PART... [--sets N] [--cuts N] [--trays]
 //
 // Exits with 1 if the new recovery delivers a wrong stack, 2 for a bad command line, and 3 if
 // output was lost. What the old recovery gets wrong is only reported.
@@ -23,7 +23,7 @@ data Options {
 
 type Command =
   | compare(parts: Parts, Incidents)  // print the job once with each recovery, and show both stacks
-  | sweep(parts: Parts)  // try every single jam, and count wrong stacks and added waste
+  | sweep(parts: Parts, Scope)  // try every single jam, and count wrong stacks and added waste
 
 type Parts = List<Part> where it.size > 0
 
@@ -36,7 +36,12 @@ data Incidents {
   seed: Int = 1,              // the same seed gives the same random jams
 }
 
+data Scope {
+  trays: Bool,  // also try every single double feed and reload
+}
+
 Options is cli.Cli { command as "COMMAND" }
+Scope is cli.Cli { trays as "--trays" }
 
 Incidents is cli.Cli {
   jams as "--jam PLACE@TICK", doubles as "--double TICK", reloads as "--reload TICK"
@@ -91,10 +96,10 @@ fn compare(job: Job, options: Incidents) -> Outcome {
   }
 }
 
-fn try_every_jam(job: Job) -> Outcome {
+fn try_every_incident(job: Job, scope: Scope) -> Outcome {
   claim result.is_new_right == sweep.new_recovery_never_failed(job)
 
-  results = sweep.run(job)
+  results = sweep.run(job, includes_trays: scope.trays)
   Outcome {
     text: report.sweep_table(job, results),
     is_new_right: results.total.with_new.wrong_stacks == 0,
@@ -104,7 +109,7 @@ fn try_every_jam(job: Job) -> Outcome {
 fn run(options: Options) -> Outcome {
   match options.command {
     :compare(parts, incidents) => compare(Job(parts, options.sets, options.cuts), incidents)
-    :sweep(parts) => try_every_jam(Job(parts, options.sets, options.cuts))
+    :sweep(parts, scope) => try_every_incident(Job(parts, options.sets, options.cuts), scope)
   }
 }
 
@@ -114,13 +119,13 @@ spec fn is_exit_code_for(outcome: Outcome, code: Int) -> Bool {
 
 fn main() -> u8 {
   claim every compare returned outcome { is_exit_code_for(outcome, result) }
-  claim every try_every_jam returned outcome { is_exit_code_for(outcome, result) }
+  claim every try_every_incident returned outcome { is_exit_code_for(outcome, result) }
 
   // A good command line always gets its job run, unless the job is refused.
   claim not cli.parse returned _
     or Job.new failed _
     or compare returned _
-    or try_every_jam returned _
+    or try_every_incident returned _
 
   // The command only ends here, and never succeeds unless its output was written.
   claim never uses Exit.quit

@@ -1,6 +1,6 @@
 // These tests run the real main, and the real C code, on a simulated machine.
 import server/scenarios { CommandResult, run_command, start_command }
-import ./printer { Controller, Event, Incident, Printer, Tracking }
+import ./printer { Cause, Controller, Event, Incident, Printer, Tracking }
 import ./samples { jam_at }
 
 fn with_tool(scene: fn()) { scenarios.run(main, autostart: false, scene) }
@@ -209,15 +209,17 @@ test "a comparison exits with 1 if the new recovery's stack is wrong" with scena
 }
 
 test "a sweep exits with 1 if just one of the new recovery's stacks is wrong" with scenarios {
-  jam = jam_at(each(:feeder, :exit, :collator), 8)
-  with Controller = MiscountsTabs { after: jam } {
+  cause: Cause = each(:jam(:feeder), :jam(:exit), :jam(:collator), :double, :reload)
+  option = if cause is :jam(_) { "" } else { " --trays" }
+  tick = if cause is :reload { 7 } else { 8 }  // A divider has to be left to feed.
+  with Controller = MiscountsTabs { after: Incident { cause, tick } } {
     with_tool(() => {
-      outcome = run_command("sweep {small_job}")
+      outcome = run_command("sweep {small_job}{option}")
       expect outcome.exit_code == 1
 
       rows = outcome.stdout.lines()[3..].map(line => line.words().list())
       new_wrong = rows.filter(row => row[3] != "0").map(row => "{row[0]} {row[3]}")
-      expect new_wrong == ["{jam.cause} 1", "all 1"]
+      expect new_wrong == ["{cause} 1", "all 1"]
     })
   }
 }
@@ -470,4 +472,26 @@ test "within a tick, the sensor comes first, then jams, then reloads" with scena
     "compare {tabbed_job} --reload 7 --jam bridge@7 --double 2 --reload 99 --jam exit@99 --double 99",
     stdout,
   )
+}
+
+test "a sweep of the trays has two more rows, which count in the total" with scenarios {
+  stdout = """
+    3 sets of 15 pages on 9 sheets, with 2 dividers on 5-cut tabs
+
+    place     jams  old wrong  new wrong  old waste  new waste
+    feeder      36         14          0        498         51
+    aligner     36          0          0        274         91
+    front       36          0          0        269        124
+    inverter    36          0          0        262        154
+    back        36          0          0        254        176
+    exit        36          0          0        245        199
+    bridge      36         27          0        497        222
+    collator    30          9          0        483        375
+    stapler      9          3          0        196        160
+    double      36         12          0        470        281
+    reload      43         26          0        504         60
+    all        370         91          0       3952       1893
+
+    """
+  expect_report("sweep cover tab 6 tab 3 cover --trays", stdout)
 }

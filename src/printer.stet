@@ -20,9 +20,10 @@ pub type Cause =
   | jam(Place)  // jams the paper that's at this place
   | reload      // throws away the rest of the tab tray's part-used bank
 
+pub const jam_causes: List<Cause> = Place.all.map(place => Cause.jam(place))
+
 // Every cause, in the order that they happen within a tick.
-pub const causes: List<Cause> =
-  [Cause.double] + Place.all.map(place => Cause.jam(place)) + [Cause.reload]
+pub const causes: List<Cause> = [Cause.double] + jam_causes + [Cause.reload]
 
 pub Cause is Shown {
   fn text(self) -> Text {

@@ -30,7 +30,7 @@ pub fn sweep_table(job: Job, results: Sweep) -> Text {
 fn tally_row(label: Str, tally: Tally) -> List<Text> {
   [
     label,
-    "{tally.jams}",
+    "{tally.runs}",
     "{tally.with_old.wrong_stacks}",
     "{tally.with_new.wrong_stacks}",
     "{tally.with_old.extra_waste}",

@@ -1,4 +1,4 @@
-// Tries every single jam that a job can have. The two runs are the same until the jam, so each
+// Tries every single incident that a job can have. The two runs are the same until then, so each
 // recovery gets exactly the same problem.
 
 import ./inspection { fills_order }
@@ -6,9 +6,9 @@ import ./job { Job }
 import ./printer { Cause, Incident }
 import ./trial { Trial }
 
-// The waste is what the jams add to that of a clean run, which purges its spare tabs.
+// The waste is what the incidents add to that of a clean run, which purges its spare tabs.
 pub data Score { wrong_stacks: Int = 0, extra_waste: Int = 0 }
-pub data Tally { jams: Int = 0, with_old: Score = Score {}, with_new: Score = Score {} }
+pub data Tally { runs: Int = 0, with_old: Score = Score {}, with_new: Score = Score {} }
 pub data Sweep { by_cause: List<(Cause, Tally)> = [], total: Tally = Tally {} }
 
 // Whether the new recovery has filled the order in each trial so far that had a stop.
@@ -20,7 +20,8 @@ pub spec fn new_recovery_never_failed(job: Job) -> Bool {
   }
 }
 
-pub fn run(job: Job) -> Sweep {
+// Without the trays, it only tries jams.
+pub fn run(job: Job, includes_trays: Bool = false) -> Sweep {
   claim (result.total.with_new.wrong_stacks == 0) == new_recovery_never_failed(job)
 
   // The old recovery gets the incident that the new one has just had.
@@ -34,9 +35,10 @@ pub fn run(job: Job) -> Sweep {
 
   clean_waste = trial.run(job, [], :new).wasted_sheets()
   var sweep = Sweep {}
-  for cause in printer.causes {
-    if cause is not :jam(_) { continue }
-    var tally = Tally {}, incident = Incident { cause, tick: 0 }
+  tray_causes: List<Cause> = if includes_trays { [:double, :reload] } else { [] }
+  for cause in printer.jam_causes + tray_causes {
+    first_tick = if cause is :double { 1 } else { 0 }  // Nothing is pulled at tick 0.
+    var tally = Tally {}, incident = Incident { cause, tick: first_tick }
     loop {
       invariant sweep.total.with_new.wrong_stacks >= 0
       invariant (sweep.total.with_new.wrong_stacks == 0) == new_recovery_never_failed(job)
@@ -44,14 +46,16 @@ pub fn run(job: Job) -> Sweep {
       with_new = trial.run(job, [incident], :new)
       stop = with_new.stops.first() else break
       one = Tally {
-        jams: 1,
+        runs: 1,
         with_old: score(job, trial.run(job, [incident], :old), clean_waste),
         with_new: score(job, with_new, clean_waste),
       }
 
       tally.add(one)
       sweep.total.add(one)
-      incident.tick = stop.incident.tick + 1
+
+      // A double feed is found some ticks after its pull, and a clean run pulls at every tick.
+      incident.tick = 1 + if cause is :double { incident.tick } else { stop.incident.tick }
     }
 
     sweep.by_cause.push((cause, tally))
@@ -76,7 +80,7 @@ fn Score.add(edit self, other: Score) {
 }
 
 fn Tally.add(edit self, other: Tally) {
-  @jams += other.jams
+  @runs += other.runs
   @with_old.add(other.with_old)
   @with_new.add(other.with_new)
 }

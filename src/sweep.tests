@@ -1,13 +1,13 @@
-import ./printer { Place }
-import ./samples { layouts, small_job }
+import ./printer { Meters, Place }
+import ./samples { double_at, layouts, reload_at, small_job }
 
 test "each sheet is jammed once at each station, spare tabs included" {
   sweep = run(small_job())
   for (cause, tally) in sweep.by_cause {
-    if cause is not :jam(:collator | :stapler) { expect tally.jams == 2 * (4 + 2) }
+    if cause is not :jam(:collator | :stapler) { expect tally.runs == 2 * (4 + 2) }
   }
 
-  expect sweep.total.jams == sweep.by_cause.sum(((_, tally)) => tally.jams)
+  expect sweep.total.runs == sweep.by_cause.sum(((_, tally)) => tally.runs)
   expect sweep.total.with_new.wrong_stacks == 0
 }
 
@@ -35,6 +35,14 @@ fn score_by_trays(job: Job, outcome: Trial) -> Score {
   }
 }
 
+fn tally_by_trays(job: Job, incident: Incident) -> Tally {
+  Tally {
+    runs: 1,
+    with_old: score_by_trays(job, trial.run(job, [incident], :old)),
+    with_new: score_by_trays(job, trial.run(job, [incident], :new)),
+  }
+}
+
 test "each row adds up the jams at every tick when that place has paper" {
   job = Job(each(layouts), sets: 3, cuts: 3)
   sweep = run(job)
@@ -44,15 +52,27 @@ test "each row adds up the jams at every tick when that place has paper" {
     var expected = Tally {}
     for tick in 0..=trial.run(job, [], :new).meters.ticks {
       jam = Incident { cause, tick }
-      with_old = trial.run(job, [jam], :old)
-      if with_old.stops.first()?.incident != jam { continue }
-      expected.add(Tally {
-        jams: 1,
-        with_old: score_by_trays(job, with_old),
-        with_new: score_by_trays(job, trial.run(job, [jam], :new)),
-      })
+      if trial.run(job, [jam], :old).stops.first()?.incident != jam { continue }
+      expected.add(tally_by_trays(job, jam))
     }
 
     expect tally == expected
   }
+}
+
+test "the trays add a double feed for each sheet that's pulled, and a reload for each tick" {
+  job = Job(each(layouts), sets: 3, cuts: each(1, 3))
+  Meters { ticks, pulled, .. } = trial.run(job, [], :new).meters
+  var doubles = Tally {}, reloads = Tally {}
+  for tick in 1..=pulled.plain + pulled.covers + pulled.tabs {
+    doubles.add(tally_by_trays(job, double_at(tick)))
+  }
+
+  for tick in 0..ticks { reloads.add(tally_by_trays(job, reload_at(tick))) }
+
+  var expected = run(job)
+  expected.by_cause.extend([(:double, doubles), (:reload, reloads)])
+  expected.total.add(doubles)
+  expected.total.add(reloads)
+  expect run(job, includes_trays: true) == expected
 }
