@@ -1,8 +1,9 @@
 // These tests call the real C code.
 
+import random
 import ./inspection { Stack }
 import ./path_model { PathModel }
-import ./samples { ShortOrder, good_set, image, jam_at, layouts, small_job }
+import ./samples { ShortOrder, good_set, image, jam_at, layouts, long_job, small_job }
 
 test "with no jam, every set comes out and only the spare tabs are wasted" {
   var printer = load(small_job())
@@ -181,11 +182,8 @@ data Mishap {
   tabs_to_skip: UpToNine,
 }
 
-test "the controller reports and does what the model does, whatever the incidents and plans" (
-  order: ShortOrder,
-  mishaps: List<Mishap>,
-) {
-  var twins = Twins(order.job())
+fn expect_twins_agree(job: Job, mishaps: [Mishap]) {
+  var twins = Twins(job)
   for mishap in mishaps {
     // It's too late to double this tick's pull.
     soonest = twins.model.meters().ticks + if mishap.cause is :double { 1 } else { 0 }
@@ -203,6 +201,27 @@ test "the controller reports and does what the model does, whatever the incident
 
   for _ in 0..twins.model.hidden_sheets() { expect twins.run_to_incident([]) }
   expect not twins.run_to_incident([])
+}
+
+test "the controller reports and does what the model does, whatever the incidents and plans" (
+  order: ShortOrder,
+  mishaps: List<Mishap>,
+) {
+  expect_twins_agree(order.job(), mishaps)
+}
+
+test "the controller and the model agree all through a long booklet" {
+  var rng = random.new(each(1..=5))
+  mishaps = List.filled_by(100, _ => Mishap {
+    cause: causes[rng.below(causes.size)],
+    delay: rng.below(10),
+    discards_partial_set: rng.below(10) == 0,
+    kept_in_flight: rng.below(10),
+    sheets_back: rng.below(3),
+    tabs_to_skip: rng.below(4),
+  })
+
+  expect_twins_agree(long_job(), mishaps)
 }
 
 // Looks ahead on a copy of the model.
@@ -241,14 +260,27 @@ test "the old recovery gets over every single jam that's outside its blind spots
   }
 }
 
-test "the old recovery gets over any jams that are outside its blind spots" (
-  order: ShortOrder,
-  hits: List<(Place, UpToNine)>,
-) {
-  var twins = Twins(order.job())
+fn expect_old_recovery_gets_over(job: Job, hits: [(Place, UpToNine)]) {
+  var twins = Twins(job)
   for (place, delay) in hits {
     twins.jam_old_recovery(place, twins.model.meters().ticks + delay)
   }
 
   twins.expect_right_stack()
+}
+
+test "the old recovery gets over any jams that are outside its blind spots" (
+  order: ShortOrder,
+  hits: List<(Place, UpToNine)>,
+) {
+  expect_old_recovery_gets_over(order.job(), hits)
+}
+
+test "the old recovery gets over jams outside its blind spots in a long booklet" {
+  var rng = random.new(each(1..=5)), hits = List<(Place, UpToNine)>()
+  for _ in 0..40 {
+    hits.push((Place.all[rng.below(Place.all.size)], rng.below(10)))
+  }
+
+  expect_old_recovery_gets_over(long_job(), hits)
 }

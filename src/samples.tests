@@ -57,3 +57,11 @@ pub type ShortOrder = Order where it.rest.size < 32
 pub fn Order.job(self) -> Job {
   Job([@first.part()] + @rest.map(part => part.part()), @sets, @cuts)
 }
+
+// Too long to be a ShortOrder. It has 72 parts, and 35 dividers that leave a spare tab.
+pub fn long_job() -> Job {
+  var parts: List<Part> = [:cover]
+  for chapter in 0..35 { parts.extend([:divider, :body(chapter % 7 + 1)]) }
+  parts.push(:cover)
+  Job(parts, sets: 3, cuts: 4)
+}

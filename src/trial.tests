@@ -3,7 +3,7 @@
 import ./path_model { PathModel, count_stock }
 import ./printer { Tracking }
 import ./samples {
-  EarlyTick, Few, Order, ShortOrder, double_at, jam_at, layouts, reload_at, small_job,
+  EarlyTick, Few, Order, ShortOrder, double_at, jam_at, layouts, long_job, reload_at, small_job,
 }
 
 fn expect_rules_kept(job: Job, incidents: [Incident]) {
@@ -136,6 +136,21 @@ test "the model sees the same stops and waste of each stock, and no good sheet t
     + doubles.map(tick => double_at(tick))
     + reloads.map(tick => reload_at(tick))
   for method in Recovery.all { expect_model_agrees(order.job(), incidents, method) }
+}
+
+test "the model sees the same stops and waste all through a long booklet" {
+  job = long_job()
+  ticks = run(job, [], :new).meters.ticks
+  var rng = random.new(each(1..=5)), incidents = List<Incident>()
+  for cause in printer.causes {
+    count = if cause is :jam(_) { 2 } else { 20 }
+    for _ in 0..count {
+      incidents.push(Incident { cause, tick: rng.below(2 * ticks) })
+    }
+  }
+
+  expect_rules_kept(job, incidents)
+  for method in Recovery.all { expect_model_agrees(job, incidents, method) }
 }
 
 test "the model agrees about every single incident in some small jobs" {
