@@ -47,6 +47,10 @@ pub fn run(job: Job, incidents: [Incident], method: Recovery) -> Trial {
   // Each stop is recovered from, by the recovery that was asked for.
   claim recover.calls.size == Controller.run.calls.count(call => call.result is some(:stopped(_)))
   claim before recover(_, for_job, _, chosen) { for_job == job and chosen == method }
+  claim before recover(_, _, cause, _) {
+    last Controller.run returned event and event == :stopped(cause)
+  }
+
   claim never uses Controller.restart except [recover]
 
   var machine = printer.load(job), schedule = Schedule(incidents)
@@ -77,6 +81,11 @@ fn recover(edit machine: printer.Printer, job: Job, cause: Cause, method: Recove
   claim if method is :old and result.plan is some(made) { last Controller.old_plan returned made }
   claim if method is :new {
     last Controller.tracking returned seen and result.plan == recovery.plan(job, seen)
+  }
+
+  // To the old recovery, the sensor's stop is a jam at the exit.
+  claim before Controller.old_plan(_, jammed_at) {
+    cause == :jam(jammed_at) or (cause is :double and jammed_at is :exit)
   }
 
   // All that goes unanswered is a reload, by the old recovery.
