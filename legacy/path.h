@@ -30,16 +30,16 @@ struct image {
     int set, page; /* both 0 until the side is printed */
 };
 
+/* The piles hold one of these for each sheet of a booklet, so the fields leave little padding. */
 struct sheet {
-    int present;
-    long long serial;
+    char present, creased;
+    char doubled; /* a second sheet is stuck to it, which no recovery may be told */
     int tray;
-    int cut; /* the tab's position, from 1, if this is tab stock */
+    long long serial;
+    int cut;         /* the tab's position, from 1, if this is tab stock */
     int counted_cut; /* the position that the controller takes it to have */
     long long load;  /* the tab tray's, when this was pulled */
     struct image front, back;
-    int creased;
-    int doubled; /* a second sheet is stuck to it, which no recovery may be told */
 };
 
 /* Whether a station holds a sheet that is bound for a booklet. */

@@ -29,5 +29,13 @@ expect_line '  sets 1-20000: good'
 "$PROGRAM" compare cover tab 100000 tab 99999 cover --random 20 > out
 expect_line 'stack +[A-Za-z]+ +right'
 
+# The long run again, with a double feed every 41 ticks and a reload every 53.
+trays=$(seq -f '--double %.0f' 0 41 240000; seq -f '--reload %.0f' 0 53 240000)
+"$PROGRAM" compare cover tab 6 tab 3 cover --sets 20000 --random 5000 $trays > out
+expect_line '  sets 1-20000: good'
+
 "$PROGRAM" sweep cover tab 6 tab 3 tab 1 tab 8 cover --cuts 3 --sets 4 > out
 expect_line 'all +[0-9]+ +[1-9][0-9]* +0 .*'
+"$PROGRAM" sweep cover tab 6 tab 3 tab 1 tab 8 cover --cuts 3 --sets 4 --trays > out
+expect_line 'double +72 +22 +0 .*'
+expect_line 'reload +80 +[1-9][0-9]* +0 .*'
