@@ -3,7 +3,8 @@
 Jams a simulated booklet printer, and compares two ways of restarting it. An older C controller
 steps the sheets along the paper path and has its own recovery. The new recovery reads that
 controller's sheet tracking, and decides what to reprint, whether to discard the partial set and how
-many precut tabs to skip. Both get the same jams, and then their stacks and waste are compared.
+many precut tabs to skip. Both get the same jams, double feeds and reloads, and then their stacks and
+waste are compared.
 
     feeder - aligner - front - inverter - back - exit - bridge -+- collator - stapler - stack
                                                                 +- purge tray
@@ -50,6 +51,34 @@ number of booklets (3 by default), and `--cuts` the tab positions in a bank of t
       tabs                           25     22
       in faulty or repeated sets      9      0
 
+Two more options put the trays out of step. They can be repeated, and mixed with jams.
+
+- `--double TICK` makes the first sheet that's pulled at or after that tick drag the next one along.
+  The pair moves as one sheet, and nobody knows until the exit's sensor stops the printer, or a jam
+  destroys it first. Both sheets are wasted. Only then does the new recovery learn that the tabs
+  behind a pair of tabs are one position further on.
+- `--reload TICK` throws away the rest of the tab tray's part-used bank, as waste, unless the job is
+  over. The new recovery is told, and makes a plan.
+
+Each of their stops takes as much time as a jam.
+
+    $ tmp/unjam compare cover tab 6 tab 3 cover --sets 2 --double 2 --reload 3
+    2 sets of 15 pages on 9 sheets, with 2 dividers on 5-cut tabs
+
+    Old recovery (C)
+      reload@3: not noticed
+      double feed@7: 6 sheets in flight, 2 half printed
+        keep 1, purge 5, skip 3 tabs, resume at set 1 page 3
+      sets 1-2: FAULTY, page 3 is on tab 5, not tab 1
+
+    New recovery
+      reload@3: 3 sheets in flight, 1 half printed
+        keep 3, skip 1 tab, resume at set 1 page 6
+      double feed@7: 5 sheets in flight, 2 half printed
+        keep 1, purge 4, skip 3 tabs, resume at set 1 page 3
+      sets 1-2: good
+    ...
+
 `sweep` tries every single jam that the job can have, one to a run. It counts the wrong stacks, and
 the sheets wasted beyond a clean run's. Its time grows with the square of the job's sheets, which
 include its spare tabs.
@@ -69,12 +98,18 @@ include its spare tabs.
     stapler      9          3          0        196        160
     all        291         53          0       2978       1552
 
-The old recovery was written for this comparison, with three blind spots that legacy/resume.c marks.
-It loses a sheet that jams on the bridge, miscounts a tab that jams in the feeder, and remembers only
-every second delivered set. Those are reported, and don't fail the command. It exits with 1 if the
-new recovery's stack is wrong, 2 for a bad command line, and 3 if output was lost. It also exits
-with 2 if unjam.foreign is missing, with 101 if it or the C code crashes, and with 102 if it's
-refused memory.
+`sweep --trays` adds two rows, which count in `all`. Row `double` has a run for each sheet that a
+clean run pulls, and row `reload` has one for each tick from 0 until a clean run is over.
+
+The old recovery was written for this comparison, so it measures no real controller. It has three
+blind spots for jams, which legacy/resume.c marks. It loses a sheet that jams on the bridge, miscounts
+a tab that jams in the feeder, and remembers only every second delivered set. It also takes the
+sensor's stop for a jam at the exit, never counts a pair's second sheet, and doesn't notice a reload.
+
+The old recovery's faults are reported, and don't fail the command. It exits with 1 if the new
+recovery's stack is wrong, 2 for a bad command line, and 3 if output was lost. It also exits with 2
+if unjam.foreign is missing, with 101 if it or the C code crashes, and with 102 if it's refused
+memory.
 
 ## What's proved
 
@@ -94,8 +129,11 @@ its dividers take the tab positions in turn. It's refused exactly when it has to
 - It discards a partial set only for a bad or misplaced sheet, purges only from the first sheet that
   can't come next, and never skips a whole bank of tabs.
 
-Each jam is answered by the chosen recovery's plan, which reaches the controller unchanged
-(src/trial.stet). These proofs take the tracking at its word, and stop where the C code begins.
+Each stop that the controller reports is answered by the chosen recovery's plan, which reaches the
+controller unchanged (src/trial.stet). The one exception is that the old recovery makes no plan for a
+reload. The new plan depends only on the job and the tracking, and the old recovery is told that the
+sensor's stop is a jam at the exit. These proofs take the tracking at its word, and stop where the C
+code begins. So its count of tabs after a double feed or a reload is only tested.
 
 **The inspection** (src/inspection.stet). Every booklet that the controller delivers is inspected.
 It's a repeat exactly when its set already has a good copy. Otherwise it's good if its sheets match
@@ -103,12 +141,13 @@ the job's, uncreased, and faulty if they don't. A stack is right exactly when it
 copy of each set, in order, and nothing else. Each booklet then has each page once and in order.
 
 **The comparison** (src/main.stet, src/sweep.stet). Both recoveries are run with the same job and the
-same list of jams.
+same list of jams, double feeds and reloads, which has all that the options ask for.
 
 **The exit code** (src/main.stet, src/sweep.stet). A command line that's accepted has its job run,
 unless the job has too many pages. The command then exits with 3 if printing fails. Otherwise it
 exits with 0 if the new recovery's stack is right, and with 1 if it isn't. For `sweep`, that covers
-each jam that it tried. That it tries them all is only tested, and so is the text that's printed.
+each run in which the printer stopped. That it tries every case is only tested, and so is the text
+that's printed.
 
 ## What's only tested
 
@@ -117,14 +156,19 @@ checked on every run, by the inspection. These are tested:
 
 - The controller's deliveries, tracking and meters match those of a plain model of the paper path
   (src/path_model.tests), after every event and restart. That's tried on every single jam in five
-  small jobs, with any number of sheets kept, and on generated jobs, jams and plans.
-- The new recovery's stack is right after every pair of jams in those jobs, on generated jobs and
-  jams, and on large runs.
-- The waste of each kind of stock adds up under both recoveries, and the new one keeps the good
-  sheets ahead of a jam. That's tried on the single jams and on generated ones.
-- The old recovery's stack is right unless a jam hits one of its three blind spots. That's tried on
-  the single jams and on generated ones too.
+  small jobs, with any number of sheets kept, and on generated jobs, plans and incidents, which are
+  jams, double feeds and reloads. In the model, neither sheet of a pair gets past the exit.
+- The new recovery's stack is right after every two incidents in those jobs, with two double feeds in
+  the path beside a reload and a jam, on generated jobs and incidents, and on large runs.
+- Until a double feed is found, both recoveries' stops and plans are just as they'd be without it.
+  That's tried on generated jobs and incidents.
+- Every sheet that leaves a tray is in a good set or in the waste, under both recoveries, and the new
+  one keeps the good sheets ahead of a stop. That's tried on single incidents and on generated ones.
+- With only jams, the old recovery's stack is right unless one hits its three blind spots. That's
+  tried on the single jams and on generated ones.
 - The report shows each booklet with its own verdict, and each figure in its own row.
 
-Reading the command line, when the jams happen, which fault is named, the sweep's table and the old
+The generated comparisons with the model draw at most 32 parts, so each is also run on a booklet of 72.
+
+Reading the command line, when incidents happen, which fault is named, the sweep's table and the old
 recovery's decisions are only tested too.
