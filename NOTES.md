@@ -39,10 +39,10 @@ recovery, whose stack is always right. Where the old one breaks the first three,
   new load, and gets a plan from the new recovery, even if it throws nothing away.
 - A tick's sheet is pulled before that tick's reload, and so is any second sheet that it drags along.
   A reload meets no paper once the job is over, even if a stop in the same tick is what ended it.
-- The two runs drift apart after their first jam, so a later jam may hit different sheets in each,
+- The two runs drift apart after their first stop, so a later incident may hit different sheets in each,
   or miss one run altogether. The new recovery can then be the one that wastes more. Only `sweep`
   always gives both the same problem.
-- A jam's counts of sheets in flight and half printed leave out the sheet that it destroyed, and
+- A stop's counts of sheets in flight and half printed leave out the sheet that it destroyed, and
   those already bound for the purge tray. The tabs that a plan skips include any spare ones still due.
 - A set that never arrives has no line in the listing. It only shows in the count of good sets.
 - A sheet keeps the page that it was fed for, so one that's behind a gap is purged even if it's blank.
