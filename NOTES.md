@@ -1,7 +1,10 @@
 # Notes
 
 ## Open questions
-None.
+- The old recovery remembers only every second delivered set. With `--first-set`, does that go by the
+  sets' own numbers, or by how many this run has delivered? It only matters for an even first set.
+  Since a run "begins as any does", it goes by this run's count: from set 4, it remembers 5, 7 and so
+  on, and never goes back before 4.
 
 ## Rules that must always hold
 These hold under any mix of jams, double feeds and reloads. The first four are about the new
@@ -9,7 +12,8 @@ recovery, whose stack is always right. Where the old one breaks the first three,
 
 1. Every delivered set contains each page exactly once and in order.
 2. A tab divider always lands on stock with the right tab position.
-3. Sets that were safely delivered before a jam are never printed again.
+3. Sets that were safely delivered before a jam are never printed again. That includes those before
+   `--first-set`.
 4. Good sheets ahead of a jam aren't thrown away unless their partial set is spoiled, and a restart
    never skips a whole bank of tabs.
 5. A bad booklet is never reported as good, nor a good one as bad.
@@ -17,10 +21,16 @@ recovery, whose stack is always right. Where the old one breaks the first three,
 7. Neither sheet of a double feed ever reaches a booklet.
 8. No recovery is told what the printer couldn't know. No plan allows for a second sheet that hasn't
    been found yet.
+9. With nothing going wrong, both recoveries deliver the sets from `--first-set` to the last, in order,
+   with the waste of a whole order of that many sets.
 
 ## Other rules
 - Sets are numbered, so the stack has to be in order. When the stapler wrecks a set, what's been
   printed of later sets is thrown away too.
+- A run from `--first-set` goes just as a whole order of that many sets does, with the same ticks,
+  random jams, stops, sweep and waste. Only the sets' numbers differ, on the paper and in the report.
+- The sets before `--first-set` count as delivered in good condition, so a copy of one is a repeat.
+  They aren't among this run's good sets.
 - A cover is one sheet with two pages, and a divider is one sheet with one. Body pages are printed
   on both sides, and each part starts a new sheet. Page numbers count covers and dividers.
 - Each set starts on a fresh bank of tabs. The spare tabs are purged, after the last set too, and
@@ -52,4 +62,5 @@ recovery, whose stack is always right. Where the old one breaks the first three,
   ends the command with 141.
 - Sets, cuts and a booklet's pages each go up to 2,147,483,647, the most that the C controller's int
   holds. A job that's too large for memory ends the program with an error, unless the system kills it
-  first. It takes about 55 bytes for each of a booklet's pages, and 150 for each set.
+  first. It takes about 55 bytes for each of a booklet's pages, and 150 for each set of the run. The
+  sets before `--first-set` take no memory or time.
