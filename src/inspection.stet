@@ -77,7 +77,8 @@ pub fn first_fault(job: Job, set: Count, papers: [Paper]) -> Fault? {
   none
 }
 
-// A repeat is any further copy of a set that was already delivered in good condition.
+// A repeat is any further copy of a set that was already delivered in good condition, as all those
+// before the job's first set were.
 pub type Verdict = good | repeat | faulty(Fault)
 pub data Booklet { set: Count, verdict: Verdict }
 
@@ -86,9 +87,10 @@ spec fn is_judged_truly(
   booklet: Booklet,
   papers: [Paper],
   leaves: [Leaf],
+  first_set: Count,
   below: [Booklet],
 ) -> Bool {
-  is_repeat = below.has(Booklet { set: booklet.set, verdict: :good })
+  is_repeat = booklet.set < first_set or below.has(Booklet { set: booklet.set, verdict: :good })
   is_whole = is_whole_set(papers, leaves, booklet.set)
   papers.first()?.front?.set == booklet.set and match booklet.verdict {
     :good => not is_repeat and is_whole
@@ -97,10 +99,11 @@ spec fn is_judged_truly(
   }
 }
 
-// What was ordered: one whole copy of each set, in order, and nothing else.
+// What was ordered: one whole copy of each set from the job's first to its last, in order, and
+// nothing else.
 pub spec fn fills_order(delivered: [List<Paper>], job: Job) -> Bool {
-  delivered.size == job.sets
-    and every at, papers in delivered { is_whole_set(papers, job.leaves, at + 1) }
+  job.first_set + delivered.size - 1 == job.sets
+    and every at, papers in delivered { is_whole_set(papers, job.leaves, job.first_set + at) }
 }
 
 pub type Stack {
@@ -111,37 +114,44 @@ pub type Stack {
   // Only the verdicts are stored, so the claims keep the paper and what it was compared with.
   pub readonly delivered: ProofOnly<List<List<Paper>>> = proof_only([]),
   pub readonly leaves: ProofOnly<List<Leaf>>,
+  pub readonly first_set: ProofOnly<Count>,
 }
   claim every set: Count {
     @good_sets.has(set) == @booklets.has(Booklet { set, verdict: :good })
   }
   claim @delivered.size == @booklets.size and every at, booklet in @booklets {
-    is_judged_truly(booklet, @delivered[at], @leaves, @booklets[..at])
+    is_judged_truly(booklet, @delivered[at], @leaves, @first_set, @booklets[..at])
   }
 
-pub fn Stack.new(job: Job) -> Stack {
-  claim result.delivered == [] and result.leaves == job.leaves and result.rejected_sheets == 0
+pub spec fn Stack.is_judged_by(self, job: Job) -> Bool {
+  @leaves == job.leaves and @first_set == job.first_set
+}
 
-  Stack { leaves: proof_only(job.leaves) }
+pub fn Stack.new(job: Job) -> Stack {
+  claim result.delivered == [] and result.is_judged_by(job) and result.rejected_sheets == 0
+
+  Stack { leaves: proof_only(job.leaves), first_set: proof_only(job.first_set) }
 }
 
 // A booklet is taken for the set that its first page names.
 pub fn Stack.add(edit self, job: Job, papers: [Paper]) {
-  proved require @leaves == job.leaves
-  claim @delivered == old @delivered + [papers] and @leaves == old @leaves
+  proved require @is_judged_by(job)
+  claim @delivered == old @delivered + [papers] and @is_judged_by(job)
   claim @booklets.size == (old @booklets).size + 1
   claim @booklets[..@booklets.size - 1] == old @booklets
   claim @booklets.last()?.set == papers.first()?.front?.set
   claim if @booklets.last() is some(added) {
     (added.verdict is :good)
-      == (is_whole_set(papers, job.leaves, added.set) and not (old @good_sets).has(added.set))
+      == (is_whole_set(papers, job.leaves, added.set)
+        and added.set >= job.first_set
+        and not (old @good_sets).has(added.set))
   }
 
   claim @rejected_sheets
     == old @rejected_sheets + if @booklets.last()?.verdict == :good { 0 } else { papers.size }
 
   set = papers[0].front?.set else panic("the path prints the front of every sheet that it collates")
-  verdict: Verdict = if @good_sets.has(set) {
+  verdict: Verdict = if set < job.first_set or @good_sets.has(set) {
     :repeat
   } else if first_fault(job, set, papers) is some(fault) {
     :faulty(fault)
@@ -154,21 +164,24 @@ pub fn Stack.add(edit self, job: Job, papers: [Paper]) {
   if verdict is :good { @good_sets.add(set) } else { @rejected_sheets += papers.size }
 }
 
-// Whether this is the stack that was ordered: one good booklet for each set, in order.
+// Whether this is the stack that was ordered: one good booklet for each set to print, in order.
 pub fn Stack.is_right(self, job: Job) -> Bool {
-  claim if @leaves == job.leaves { result == fills_order(@delivered, job) }
+  claim if @is_judged_by(job) { result == fills_order(@delivered, job) }
 
   // Nobody who gets a booklet from a right stack finds a page missing, doubled or out of place.
-  claim if @leaves == job.leaves and result {
+  claim if @is_judged_by(job) and result {
     every papers in @delivered { pages_seen(papers) == range_list(1, job.pages + 1) }
   }
 
   prove every at, papers in @delivered {
-    if is_whole_set(papers, job.leaves, at + 1) { pages_seen(papers) == page_numbers(job.leaves) }
+    if is_whole_set(papers, job.leaves, job.first_set + at) {
+      pages_seen(papers) == page_numbers(job.leaves)
+    }
   } by {
-    whole_set_has_its_pages(papers, job.leaves, at + 1)
+    whole_set_has_its_pages(papers, job.leaves, job.first_set + at)
   }
 
-  @booklets.size == job.sets
-    and every at, booklet in @booklets { booklet.set == at + 1 and booklet.verdict is :good }
+  @booklets.size == job.sets_to_print() and every at, booklet in @booklets {
+    booklet.set == job.first_set + at and booklet.verdict is :good
+  }
 }

@@ -52,3 +52,16 @@ test "a further copy of a delivered set is a repeat, even if it's spoiled" {
   stack = stack_of([good_set(1), good_set(2), copy good_set(1)[..3]])
   expect stack.booklets.map(booklet => booklet.verdict) == [:good, :good, :repeat]
 }
+
+test "a stack that starts at a later set is right only with the rest of the order" (
+  sets: List<SetNumber>,
+) {
+  stack = stack_of(sets.map(set => good_set(set)), first_set: 2)
+  expect stack.is_right(small_job(first_set: 2)) == (sets == [2, 3])
+}
+
+test "a copy of a set that was taken away is a repeat" {
+  stack = stack_of([good_set(1), good_set(40), good_set(41)], first_set: 41)
+  expect stack.booklets.map(booklet => booklet.verdict) == [:repeat, :repeat, :good]
+  expect stack.rejected_sheets == 8
+}

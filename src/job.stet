@@ -1,4 +1,4 @@
-// A print job: the sheets of one booklet, and how many sets of it to make.
+// A print job: the sheets of one booklet, and which sets of it to make.
 
 // The C controller keeps each of a job's numbers in an int.
 pub type Count = Int where 1 <= it <= 2_147_483_647
@@ -46,12 +46,14 @@ pub spec fn page_numbers(leaves: [Leaf]) -> [Int] {
 }
 
 pub type Job {
-  pub readonly sets: Count,
+  pub readonly sets: Count,       // in the whole order
+  pub readonly first_set: Count,  // Those before it came out well, and have been taken away.
   pub readonly cuts: Count,
   pub readonly leaves: List<Leaf> = [],
   pub readonly pages: Size = 0,
   pub readonly dividers: Size = 0,
 }
+  claim @first_set <= @sets
   // The booklet has each page once, in order.
   claim page_numbers(@leaves) == range_list(1, @pages + 1)
   // Its dividers take the tab positions in turn, starting from the first.
@@ -61,6 +63,8 @@ pub type Job {
     }
   }
   claim @dividers == @leaves.count(leaf => leaf.stock is :tab(_))
+
+pub fn Job.sets_to_print(self) -> Count { @sets - @first_set + 1 }
 
 // What a sheet is made of and how many of its sides are printed. Its page numbers and its tab
 // position are left to Job's claims.
@@ -96,9 +100,12 @@ spec fn pages_asked_by(part: Part) -> Int {
   }
 }
 
-pub fn Job.new(parts: [Part], sets: Count, cuts: Count) -> Job {
+pub fn Job.new(parts: [Part], sets: Count, cuts: Count, first_set: Count = 1) -> Job {
+  require first_set <= sets
   claim fails == (parts.sum(part => pages_asked_by(part)) > 2_147_483_647)
-  claim if succeeds { result.sets == sets and result.cuts == cuts }
+  claim if succeeds {
+    result.sets == sets and result.cuts == cuts and result.first_set == first_set
+  }
 
   // Each part has sheets of its own, in the order that they were asked for, and there are no
   // others.
@@ -109,7 +116,7 @@ pub fn Job.new(parts: [Part], sets: Count, cuts: Count) -> Job {
   // No page is lost or added.
   claim if succeeds { result.pages == parts.sum(part => pages_asked_by(part)) }
 
-  var job = Job { sets, cuts }
+  var job = Job { sets, first_set, cuts }
   pages = parts.sum(part => part.pages())
   if pages > 0 and Count.of(pages) is none { fail TooManyPages {} }
 

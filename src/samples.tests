@@ -4,7 +4,10 @@ import ./inspection { Stack }
 import ./job { Count, Job, Part }
 import ./printer { Image, Incident, Paper, Place, Tick }
 
-pub fn small_job() -> Job { Job([:cover, :divider, :body(3)], sets: 2, cuts: 3) }
+// It has two sets to print.
+pub fn small_job(first_set: Count = 1) -> Job {
+  Job([:cover, :divider, :body(3)], sets: first_set + 1, cuts: 3, first_set: first_set)
+}
 
 pub fn jam_at(place: Place, tick: Tick) -> Incident { Incident { cause: :jam(place), tick } }
 pub fn double_at(tick: Tick) -> Incident { Incident { cause: :double, tick } }
@@ -21,9 +24,10 @@ pub fn good_set(set: Count) -> List<Paper> {
   ]
 }
 
-pub fn stack_of(booklets: [List<Paper>]) -> Stack {
-  var stack = Stack(small_job())
-  for papers in booklets { stack.add(small_job(), papers) }
+pub fn stack_of(booklets: [List<Paper>], first_set: Count = 1) -> Stack {
+  job = small_job(first_set)
+  var stack = Stack(job)
+  for papers in booklets { stack.add(job, papers) }
   stack
 }
 

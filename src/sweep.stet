@@ -65,7 +65,7 @@ pub fn run(job: Job, includes_trays: Bool = false) -> Sweep {
 }
 
 fn score(job: Job, outcome: Trial, clean_waste: Int) -> Score {
-  proved require outcome.stack.leaves == job.leaves
+  proved require outcome.stack.is_judged_by(job)
   claim result.wrong_stacks == if fills_order(outcome.stack.delivered, job) { 0 } else { 1 }
 
   Score {

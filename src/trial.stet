@@ -42,7 +42,7 @@ pub fn run(job: Job, incidents: [Incident], method: Recovery) -> Trial {
 
   // Every booklet that comes out is inspected, in order, against this job.
   claim result.stack.delivered == Controller.run.calls.flat_map(call => booklets_in(call.result))
-  claim result.stack.leaves == job.leaves
+  claim result.stack.is_judged_by(job)
 
   // Each stop is recovered from, by the recovery that was asked for.
   claim recover.calls.size == Controller.run.calls.count(call => call.result is some(:stopped(_)))
