@@ -31,13 +31,15 @@ static void pile_waste(struct path *p, struct pile *pile)
         p->wasted[pile->sheets[--pile->count].tray]++;
 }
 
-void path_open(struct path *p, struct leaf *leaves, int nleaves, int nsets, int ncuts)
+void path_open(struct path *p, struct leaf *leaves, int nleaves, int first_set, int nsets,
+               int ncuts)
 {
     int i, dividers = 0;
 
     memset(p, 0, sizeof *p);
     p->leaves = leaves;
     p->nleaves = nleaves;
+    p->first_set = first_set;
     p->nsets = nsets;
     p->ncuts = ncuts;
     p->last_divider = -1;
@@ -119,7 +121,7 @@ static void print_side(struct path *p, int engine)
     leaf = &p->leaves[s->serial % p->nleaves];
     side->page = engine == AT_FRONT ? leaf->front : leaf->back;
     if (side->page != 0)
-        side->set = (int)(s->serial / p->nleaves) + 1;
+        side->set = p->first_set + (int)(s->serial / p->nleaves);
 }
 
 static void deliver(struct path *p)

@@ -53,6 +53,7 @@ struct pile {
 struct path {
     struct leaf *leaves;
     int nleaves, nsets, ncuts;
+    int first_set;    /* the number that's printed on the first of the nsets */
     int last_divider; /* its index in leaves, or -1 */
     int spare_tabs;   /* what each set leaves of its last bank */
 
@@ -80,7 +81,8 @@ struct restart {
 };
 
 /* Takes over leaves, which must come from malloc. */
-void path_open(struct path *p, struct leaf *leaves, int nleaves, int nsets, int ncuts);
+void path_open(struct path *p, struct leaf *leaves, int nleaves, int first_set, int nsets,
+               int ncuts);
 void path_close(struct path *p);
 
 int path_busy(const struct path *p);

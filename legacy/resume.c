@@ -12,7 +12,7 @@ static int holds_tab(const struct path *p, int at)
     return p->station[at].present && p->station[at].tray == TRAY_TAB;
 }
 
-/* The number of the set that ends this pile, which mustn't be empty. */
+/* Which of this run's sets ends this pile, counting from 1. The pile mustn't be empty. */
 static long long set_in(const struct path *p, const struct pile *pile)
 {
     return pile->sheets[pile->count - 1].serial / p->nleaves + 1;

@@ -172,9 +172,11 @@ fn PathModel.feed(edit self) {
   if stock is :tab(cut) and count_stock(to_come).tabs == 1 { @tabs_to_skip = @job.cuts - cut }
 }
 
+fn PathModel.set_of(self, serial: Int) -> Int { @job.first_set + serial / @job.leaves.size }
+
 // The stock that's still to be fed for the current set. It's empty once the job is all fed.
 fn PathModel.rest_of_set(self) -> List<Stock> {
-  if @next_serial >= @job.sets * @job.leaves.size { return [] }
+  if @set_of(@next_serial) > @job.sets { return [] }
   @job.leaves[@next_serial % @job.leaves.size..].map(leaf => leaf.stock)
 }
 
@@ -261,7 +263,7 @@ fn PathModel.supposed_stock(self, sheet: Sheet) -> Stock {
 fn PathModel.tracked(self, sheet: Sheet) -> Tracked? {
   serial = try sheet.serial
   leaf = @job.leaves[serial % @job.leaves.size]
-  set = serial / @job.leaves.size + 1
+  set = @set_of(serial)
   traveled = @tick - sheet.pulled_at
   paper = Paper {
     stock: if sheet.at is :engine { @supposed_stock(sheet) } else { sheet.stock },

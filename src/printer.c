@@ -69,7 +69,9 @@ static Event stop_for(Cause cause) {
   return (Event){.kind = Event_stopped, .stopped = cause};
 }
 
-static Printer *printer_Printer_open(LeafList leaves, int64_t sets, int64_t cuts) {
+static Printer *printer_Printer_open(
+  LeafList leaves, int64_t first_set, int64_t sets, int64_t cuts
+) {
   Printer *self = calloc(1, sizeof *self);
   struct leaf *booklet = calloc(leaves.size, sizeof *booklet);
   if (!self || !booklet) abort();
@@ -80,7 +82,7 @@ static Printer *printer_Printer_open(LeafList leaves, int64_t sets, int64_t cuts
     booklet[i].front = leaf.front;
     booklet[i].back = leaf.back.is_some ? leaf.back.value : 0;
   }
-  path_open(&self->path, booklet, leaves.size, sets, cuts);
+  path_open(&self->path, booklet, leaves.size, first_set, sets, cuts);
   return self;
 }
 

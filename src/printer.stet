@@ -63,13 +63,13 @@ pub Jam is FromText {
   }
 }
 
-// A sheet that's bound for a booklet. Serials count the job's sheets from 0, through all its sets.
+// A sheet that's bound for a booklet. Serials count the run's sheets from 0, through all its sets.
 pub data Tracked { serial: Int, paper: Paper }
 
 // The controller's sheet tracking. It leaves out what's already bound for the purge tray. Its tab
 // positions and its count of tabs allow for a double feed's second sheet only once that's found.
 pub data Tracking {
-  sets_delivered: Size,
+  sets_delivered: Size,  // by this run
   is_stapling: Bool,
   partial_set: List<Tracked>,  // in the collator, with the first sheet first
   in_flight: List<Tracked>,    // from the bridge back to the feeder
@@ -93,8 +93,9 @@ pub type Event =
 pub foreign type Printer
 
 pub port Controller {
-  Printer.open(leaves: [Leaf], sets: Count, cuts: Count) -> Printer
-    require 1 <= leaves.size <= 2_147_483_647
+  // Begins a run of this many sets, which are numbered from `first_set`.
+  Printer.open(leaves: [Leaf], first_set: Count, sets: Count, cuts: Count) -> Printer
+    require 1 <= leaves.size <= 2_147_483_647, first_set + sets - 1 <= 2_147_483_647
 
   // Steps the paper path until something happens. Of two incidents that are due, the first happens,
   // so list them in the order of `causes`.
@@ -110,4 +111,6 @@ pub port Controller {
   Printer.meters(self) readonly -> Meters
 }
 
-pub fn load(job: Job) -> Printer { Printer.open(job.leaves, job.sets, job.cuts) }
+pub fn load(job: Job) -> Printer {
+  Printer.open(job.leaves, job.first_set, job.sets_to_print(), job.cuts)
+}

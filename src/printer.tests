@@ -6,9 +6,10 @@ import ./path_model { PathModel }
 import ./samples { ShortOrder, good_set, image, jam_at, layouts, long_job, small_job }
 
 test "with no jam, every set comes out and only the spare tabs are wasted" {
-  var printer = load(small_job())
-  expect printer.run([]) == :delivered(good_set(1))
-  expect printer.run([]) == :delivered(good_set(2))
+  first_set = each(1, 2, 41, 2_147_483_646)
+  var printer = load(small_job(first_set))
+  expect printer.run([]) == :delivered(good_set(first_set))
+  expect printer.run([]) == :delivered(good_set(first_set + 1))
   expect printer.run([]) == :finished
   expect printer.meters() == Meters {
     ticks: 20,

@@ -52,14 +52,24 @@ fn SmallPart.part(self) -> Part {
   }
 }
 
+// This leaves numbers for a few more sets.
+pub type FirstSet = Int where 1 <= it <= 2_147_483_641
+
 // What a test generates a job from.
-pub data Order { first: SmallPart, rest: List<SmallPart>, sets: Few, cuts: Few }
+pub data Order {
+  first: SmallPart,
+  rest: List<SmallPart>,
+  first_set: FirstSet,
+  sets_to_print: Few,
+  cuts: Few,
+}
 
 // The model's time grows with the square of a job's size.
 pub type ShortOrder = Order where it.rest.size < 32
 
 pub fn Order.job(self) -> Job {
-  Job([@first.part()] + @rest.map(part => part.part()), @sets, @cuts)
+  sets = @first_set + @sets_to_print - 1
+  Job([@first.part()] + @rest.map(part => part.part()), sets, @cuts, @first_set)
 }
 
 // Too long to be a ShortOrder. It has 72 parts, and 35 dividers that leave a spare tab.

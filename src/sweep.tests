@@ -76,3 +76,8 @@ test "the trays add a double feed for each sheet that's pulled, and a reload for
   expected.total.add(reloads)
   expect run(job, includes_trays: true) == expected
 }
+
+test "a sweep from a later set is that of a whole order that long" {
+  job = small_job(first_set: each(2, 41, 2_147_483_646))
+  expect run(job, includes_trays: true) == run(small_job(), includes_trays: true)
+}

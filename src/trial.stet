@@ -34,8 +34,11 @@ spec fn booklets_in(event: Event?) -> [List<Paper>] {
 
 pub fn run(job: Job, incidents: [Incident], method: Recovery) -> Trial {
   // The controller is given this job, and runs it to the end.
-  claim before Controller.open(leaves, sets, cuts) {
-    leaves == job.leaves and sets == job.sets and cuts == job.cuts
+  claim before Controller.open(leaves, first_set, sets, cuts) {
+    leaves == job.leaves
+      and first_set == job.first_set
+      and first_set + sets - 1 == job.sets
+      and cuts == job.cuts
   }
 
   claim last Controller.run returned :finished

@@ -25,9 +25,9 @@ fn expect_rules_kept(job: Job, incidents: [Incident]) {
   // Of each kind of stock, what isn't in the ordered sets is waste.
   per_set = count_stock(job.leaves.map(leaf => leaf.stock))
   Meters { pulled, wasted, .. } = trial.meters
-  expect wasted.plain == pulled.plain - job.sets * per_set.plain
-  expect wasted.covers == pulled.covers - job.sets * per_set.covers
-  expect wasted.tabs == pulled.tabs - job.sets * per_set.tabs
+  expect wasted.plain == pulled.plain - job.sets_to_print() * per_set.plain
+  expect wasted.covers == pulled.covers - job.sets_to_print() * per_set.covers
+  expect wasted.tabs == pulled.tabs - job.sets_to_print() * per_set.tabs
 }
 
 fn expect_stock_adds_up(job: Job, trial: Trial) {
@@ -258,7 +258,8 @@ test "until a pair is found, every stop and plan is as it would be without it" (
   pulled_at: Few,
   others: List<(Cause, Few)>,
 ) {
-  job = Order { ..order, sets: 7 }.job()  // So a sheet is pulled at each of the first seven ticks.
+  // A sheet is pulled at each of the first seven ticks.
+  job = Order { ..order, sets_to_print: 7 }.job()
 
   // Nothing else happens before the pair is pulled, and no other double feed competes for its pull.
   later = others.map(((cause, delay)) => Incident {
@@ -278,5 +279,39 @@ test "until a pair is found, every stop and plan is as it would be without it" (
       if hit is some(place) and stop.incident.tick == pulled_at + Int(place) { break }
       expect stop == without_pair[at]
     }
+  }
+}
+
+test "a clean run delivers the rest of the order, with the waste of a whole order that long" (
+  order: Order,
+) {
+  rest = List.filled_by(order.sets_to_print, at => inspection.Booklet {
+    set: order.first_set + at,
+    verdict: :good,
+  })
+
+  for method in Recovery.all {
+    trial = run(order.job(), [], method)
+    whole = run(Order { ..order, first_set: 1 }.job(), [], method)
+    expect trial.stack.booklets == rest
+    expect trial.meters == whole.meters and trial.wasted_sheets() == whole.wasted_sheets()
+  }
+}
+
+test "a run from a later set has the random jams, stops and waste of a whole order that long" (
+  order: Order,
+  hits: List<(Cause, EarlyTick)>,
+) {
+  job = order.job()
+  whole_job = Order { ..order, first_set: 1 }.job()
+  expect random_jams(job, 20, seed: 1) == random_jams(whole_job, 20, seed: 1)
+
+  incidents = hits.map(((cause, tick)) => Incident { cause, tick })
+  for method in Recovery.all {
+    trial = run(job, incidents, method)
+    whole = run(whole_job, incidents, method)
+    expect trial.stops == whole.stops and trial.missed == whole.missed
+    expect trial.meters == whole.meters and trial.wasted_sheets() == whole.wasted_sheets()
+    expect trial.stack.booklets.all(booklet => job.first_set <= booklet.set <= job.sets)
   }
 }
