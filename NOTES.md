@@ -1,6 +1,10 @@
 # Notes
 
 ## Open questions
+- Should a report's first line say `1,000 sets` or `1000 sets`? It had the comma before `--first-set`,
+  whose ticket keeps that line and every report from set 1 "as today". But the ticket's own case from a
+  later set has `2147483647 sets`. So the order's size loses its commas only when the first set is
+  above 1. The line's other counts keep theirs.
 - The old recovery remembers only every second delivered set. With `--first-set`, does that go by the
   sets' own numbers, or by how many this run has delivered? It only matters for an even first set.
   Since a run "begins as any does", it goes by this run's count: from set 4, it remembers 5, 7 and so

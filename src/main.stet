@@ -1,6 +1,6 @@
-// unjam compare PART... [--sets N] [--cuts N] [--jam PLACE@TICK]... [--random N] [--seed N]
-//                       [--double TICK]... [--reload TICK]...
-// unjam sweep PART... [--sets N] [--cuts N] [--trays]
+// unjam compare PART... [--sets N] [--first-set N] [--cuts N] [--jam PLACE@TICK]...
+//                       [--random N] [--seed N] [--double TICK]... [--reload TICK]...
+// unjam sweep PART... [--sets N] [--first-set N] [--cuts N] [--trays]
 //
 // Exits with 1 if the new recovery delivers a wrong stack, 2 for a bad command line, and 3 if
 // output was lost. What the old recovery gets wrong is only reported.
@@ -16,10 +16,11 @@ import ./trial
 // Jams a simulated printer, and compares its old C recovery with the new one.
 // A booklet's parts are listed in order. Each is `cover`, `tab` or a number of body pages.
 data Options {
-  sets: Count = 3,  // how many booklets to print
-  cuts: Count = 5,  // tab positions in each bank of tab stock
+  sets: Count = 3,       // how many booklets the whole order has
+  first_set: Count = 1,  // carry on the order from this set, which is at most --sets
+  cuts: Count = 5,       // tab positions in each bank of tab stock
   command: Command,
-}
+} where first_set <= sets, "--first-set is above --sets"
 
 type Command =
   | compare(parts: Parts, Incidents)  // print the job once with each recovery, and show both stacks
@@ -106,10 +107,20 @@ fn try_every_incident(job: Job, scope: Scope) -> Outcome {
   }
 }
 
+fn Options.job(self, parts: [Part]) -> Job { Job(parts, @sets, @cuts, @first_set) }
+
+spec fn Options.asks_for(self, job: Job) -> Bool {
+  job.first_set == @first_set and job.sets == @sets and job.cuts == @cuts
+}
+
 fn run(options: Options) -> Outcome {
+  // Each command is run on the sets and the tabs that were asked for.
+  claim before compare(job, _) { options.asks_for(job) }
+  claim before try_every_incident(job, _) { options.asks_for(job) }
+
   match options.command {
-    :compare(parts, incidents) => compare(Job(parts, options.sets, options.cuts), incidents)
-    :sweep(parts, scope) => try_every_incident(Job(parts, options.sets, options.cuts), scope)
+    :compare(parts, incidents) => compare(options.job(parts), incidents)
+    :sweep(parts, scope) => try_every_incident(options.job(parts), scope)
   }
 }
 

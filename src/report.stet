@@ -41,11 +41,15 @@ fn tally_row(label: Str, tally: Tally) -> List<Text> {
 fn counted(count: Int, noun: Str) -> Text { count.with_noun(noun, "{noun}s") }
 
 fn job_line(job: Job) -> Text {
-  var line = "{counted(job.sets, "set")} of {counted(job.pages, "page")}"
+  // Beside a first set, the order's size has no commas either. See NOTES.md's open questions.
+  sets = if job.first_set > 1 { "{job.sets} sets" } else { counted(job.sets, "set") }
+  var line = "{sets} of {counted(job.pages, "page")}"
   line += " on {counted(job.leaves.size, "sheet")}"
   if job.dividers > 0 {
     line += ", with {counted(job.dividers, "divider")} on {job.cuts}-cut tabs"
   }
+
+  if job.first_set > 1 { line += ", starting at set {job.first_set}" }
 
   "{line}\n"
 }
@@ -80,7 +84,7 @@ fn plan_line(job: Job, stop: Stop, plan: Plan) -> Text {
   if purged > 0 { steps.push("purge {purged}") }
   if plan.tabs_to_skip > 0 { steps.push("skip {counted(plan.tabs_to_skip, "tab")}") }
 
-  set = plan.resume_at / job.leaves.size + 1
+  set = job.first_set + plan.resume_at / job.leaves.size
   page = job.leaves[plan.resume_at % job.leaves.size].front
   steps.push(
     if set > job.sets { "nothing left to print" } else { "resume at set {set} page {page}" }
@@ -158,7 +162,7 @@ fn figures(job: Job, trial: Trial) -> List<(Text, Text)> {
   good = booklets.count(booklet => booklet.verdict is :good)
   [
     ("stack", if trial.stack.is_right(job) { "right" } else { "WRONG" }),
-    ("  good sets", "{good}/{job.sets}"),
+    ("  good sets", "{good}/{job.sets_to_print()}"),
     ("  faulty", "{booklets.count(booklet => booklet.verdict is :faulty(_))}"),
     ("  repeated", "{booklets.count(booklet => booklet.verdict is :repeat)}"),
     ("wasted sheets", "{trial.wasted_sheets()}"),

@@ -106,3 +106,11 @@ test "a plan is told by its steps that do something" {
 
   expect plan_line(small_job(), stop, plan) == line
 }
+
+test "only the order's size loses its commas, and only from a later set" {
+  (first_set, line) = each(
+    (1, "1,000 sets of 2,000 pages on 1,000 sheets\n"),
+    (2, "1000 sets of 2,000 pages on 1,000 sheets, starting at set 2\n"),
+  )
+  expect job_line(Job([:body(2000)], sets: 1000, cuts: 5, first_set: first_set)) == line
+}

@@ -39,3 +39,11 @@ expect_line 'all +[0-9]+ +[1-9][0-9]* +0 .*'
 "$PROGRAM" sweep cover tab 6 tab 3 tab 1 tab 8 cover --cuts 3 --sets 4 --trays > out
 expect_line 'double +72 +22 +0 .*'
 expect_line 'reload +80 +[1-9][0-9]* +0 .*'
+
+# The end of the largest order, which would take hours if the earlier sets cost anything.
+"$PROGRAM" compare cover tab 6 tab 3 cover --sets 2147483647 --first-set 2147463648 \
+  --random 5000 $trays > out
+expect_line '  sets 2147463648-2147483647: good'
+expect_line '  good sets +[0-9]+/20000 +20000/20000'
+"$PROGRAM" sweep cover tab 6 tab 3 cover --sets 2147483647 --first-set 2147483645 --trays > out
+expect_line 'all +370 +91 +0 +3952 +1893'
