@@ -101,6 +101,26 @@ include its spare tabs.
 `sweep --trays` adds two rows, which count in `all`. Row `double` has a run for each sheet that a
 clean run pulls, and row `reload` has one for each tick from 0 until a clean run is over.
 
+`--first-set N` carries on an order that was stopped, with either command. N goes from 1, the default,
+to `--sets`, which is still the size of the whole order. The run is for sets N to the last, and each
+has its own number. It begins at tick 0, with an empty path and a fresh bank of tabs. The good sets,
+the waste, the random jams and the sweep are this run's alone, and the earlier sets cost no time or
+memory.
+
+    $ tmp/unjam compare cover tab 6 tab 3 cover --sets 60 --first-set 41 --jam aligner@7
+    60 sets of 15 pages on 9 sheets, with 2 dividers on 5-cut tabs, starting at set 41
+
+    Old recovery (C)
+      jam aligner@7: 6 sheets in flight, 2 half printed
+        keep 1, purge 5, skip 3 tabs, resume at set 41 page 3
+      sets 41-60: good
+
+    New recovery
+      jam aligner@7: 6 sheets in flight, 2 half printed
+        keep 5, purge 1, skip 4 tabs, resume at set 41 page 10
+      sets 41-60: good
+    ...
+
 The old recovery was written for this comparison, so it measures no real controller. It has three
 blind spots for jams, which legacy/resume.c marks. It loses a sheet that jams on the bridge, miscounts
 a tab that jams in the feeder, and remembers only every second delivered set. It also takes the
@@ -136,12 +156,14 @@ sensor's stop is a jam at the exit. These proofs take the tracking at its word, 
 code begins. So its count of tabs after a double feed or a reload is only tested.
 
 **The inspection** (src/inspection.stet). Every booklet that the controller delivers is inspected.
-It's a repeat exactly when its set already has a good copy. Otherwise it's good if its sheets match
-the job's, uncreased, and faulty if they don't. A stack is right exactly when its paper is one whole
-copy of each set, in order, and nothing else. Each booklet then has each page once and in order.
+It's a repeat exactly when its set comes before the first set, or already has a good copy. Otherwise
+it's good if its sheets match the job's, uncreased, and faulty if they don't. A stack is right exactly
+when its paper is one whole copy of each set from the first set to the last, in order, and nothing
+else. Each booklet then has each page once and in order.
 
 **The comparison** (src/main.stet, src/sweep.stet). Both recoveries are run with the same job and the
-same list of jams, double feeds and reloads, which has all that the options ask for.
+same list of jams, double feeds and reloads, which has all that the options ask for. The controller is
+asked for just the sets from `--first-set` to `--sets`. That it prints those numbers is only tested.
 
 **The exit code** (src/main.stet, src/sweep.stet). A command line that's accepted has its job run,
 unless the job has too many pages. The command then exits with 3 if printing fails. Otherwise it
@@ -166,6 +188,9 @@ checked on every run, by the inspection. These are tested:
   one keeps the good sheets ahead of a stop. That's tried on single incidents and on generated ones.
 - With only jams, the old recovery's stack is right unless one hits its three blind spots. That's
   tried on the single jams and on generated ones.
+- With nothing going wrong, both recoveries deliver the sets from the first set to the last, in order.
+  With or without incidents, their stops and waste are those of a whole order of that many sets, and
+  neither delivers an earlier set. That's tried on generated jobs, first sets and incidents.
 - The report shows each booklet with its own verdict, and each figure in its own row.
 
 The generated comparisons with the model draw at most 32 parts, so each is also run on a booklet of 72.
