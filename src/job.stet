@@ -123,6 +123,8 @@ pub fn Job.new(parts: [Part], sets: Count, cuts: Count, first_set: Count = 1) ->
   for at, part in parts {
     // The job so far is what the parts so far ask for.
     invariant job.forms() == parts[..at].flat_map(done => forms_asked_by(done))
+
+    // It has just their pages, too.
     invariant job.pages == parts[..at].sum(done => pages_asked_by(done))
 
     job.add_part(part)
