@@ -137,9 +137,12 @@ The proofs are about calls that return. They don't rule out a panic, or a run th
 
 **The layout** (src/job.stet). A job has just the sheets that its parts ask for, in order, on their
 stock and with their sides, and each part starts a new sheet. Its pages are numbered once each, and
-its dividers take the tab positions in turn. It's refused exactly when it has too many pages.
+its dividers take the tab positions in turn. It's refused exactly when a booklet has more than
+2,147,483,647 pages.
 
-**The plan** (src/recovery.stet). Whatever the tracking reports, the new recovery keeps these rules:
+**The plan** (src/recovery.stet). The new recovery plans from the C controller's tracking, which says
+where the sheets are and how many sets and tabs have gone. That the tracking is true, and that the
+controller follows the plan, is only tested. Going by the tracking, every plan keeps these rules:
 
 - The sheets that it keeps, followed by those that it reprints, carry on from the last whole set in
   order, with no gap and no repeat. None that it keeps is creased or on the wrong stock.
@@ -149,27 +152,32 @@ its dividers take the tab positions in turn. It's refused exactly when it has to
 - It discards a partial set only for a bad or misplaced sheet, purges only from the first sheet that
   can't come next, and never skips a whole bank of tabs.
 
-Each stop that the controller reports is answered by the chosen recovery's plan, which reaches the
-controller unchanged (src/trial.stet). The one exception is that the old recovery makes no plan for a
-reload. The new plan depends only on the job and the tracking, and the old recovery is told that the
-sensor's stop is a jam at the exit. These proofs take the tracking at its word, and stop where the C
-code begins. So its count of tabs after a double feed or a reload is only tested.
+**The restart** (src/trial.stet). Whenever the controller stops, it's given the chosen recovery's plan,
+unchanged. The one exception is that the old recovery makes no plan for a reload. The new plan depends
+only on the job and the tracking. When the sensor finds a double feed, the old recovery is told that
+it's a jam at the exit.
 
 **The inspection** (src/inspection.stet). Every booklet that the controller delivers is inspected.
-It's a repeat exactly when its set comes before the first set, or already has a good copy. Otherwise
+It's a repeat exactly when its set comes before `--first-set`, or already has a good copy. Otherwise
 it's good if its sheets match the job's, uncreased, and faulty if they don't. A stack is right exactly
-when its paper is one whole copy of each set from the first set to the last, in order, and nothing
+when its paper is one whole copy of each set from `--first-set` to the last, in order, and nothing
 else. Each booklet then has each page once and in order.
 
-**The comparison** (src/main.stet, src/sweep.stet). Both recoveries are run with the same job and the
-same list of jams, double feeds and reloads, which has all that the options ask for. The controller is
-asked for just the sets from `--first-set` to `--sets`. That it prints those numbers is only tested.
+**The comparison** (src/main.stet, src/sweep.stet). Both recoveries have to face the same job, with
+all the jams, double feeds and reloads that were asked for. Part of that is proved. `compare` hands
+both runs the same job and the same list of those incidents, and so does `sweep` whenever it runs
+both. The controller is asked for just the job's sets, from its first to its last. The rest is only
+tested:
+
+- The command line's parts and incidents all reach that job and that list, and `--random N` adds N jams.
+- Each run makes the listed incidents happen, and prints each set with its own number.
+- `sweep` tries every case, with both recoveries.
 
 **The exit code** (src/main.stet, src/sweep.stet). A command line that's accepted has its job run,
-unless the job has too many pages. The command then exits with 3 if printing fails. Otherwise it
-exits with 0 if the new recovery's stack is right, and with 1 if it isn't. For `sweep`, that covers
-each run in which the printer stopped. That it tries every case is only tested, and so is the text
-that's printed.
+unless the booklet has too many pages. The command then exits with 3 if writing the report fails.
+Otherwise it exits with 0 if the new recovery's stack is right, and with 1 if it isn't. For `sweep`,
+it has to be right in every run in which the printer stopped. The report's words and figures, including
+the waste, are only tested. So is a closed pipe, which ends the command with 141.
 
 ## What's only tested
 
