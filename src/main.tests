@@ -696,3 +696,15 @@ test "each command's help lists --first-set" with scenarios {
     expect run_command("{each("compare", "sweep")} --help").stdout.contains("\n  --first-set N ")
   })
 }
+
+test "a repeat that's ruined is called faulty too, and is wasted once" with scenarios {
+  with_tool(() => {
+    lines = run_command("compare 20 --jam collator@21 --jam bridge@37").stdout.lines()
+    expect lines.has(
+      "  set 1: REPEAT, already delivered, and FAULTY, page 1 of set 2 is where page 19 should be"
+    )
+    expect lines.has("  faulty                          1      0")
+    expect lines.has("  repeated                        1      0")
+    expect lines.has("  in faulty or repeated sets     19      0")
+  })
+}
