@@ -82,6 +82,13 @@ pub fn first_fault(job: Job, set: Count, papers: [Paper]) -> Fault? {
 pub type Verdict = good | repeat | faulty(Fault)
 pub data Booklet { set: Count, verdict: Verdict }
 
+pub fn Verdict.fault(self) -> Fault? {
+  match self {
+    :good | :repeat => none
+    :faulty(fault) => fault
+  }
+}
+
 // Whether these papers, lying on top of the booklets `below`, are rightly described.
 spec fn is_judged_truly(
   booklet: Booklet,
@@ -91,12 +98,9 @@ spec fn is_judged_truly(
   below: [Booklet],
 ) -> Bool {
   is_repeat = booklet.set < first_set or below.has(Booklet { set: booklet.set, verdict: :good })
-  is_whole = is_whole_set(papers, leaves, booklet.set)
-  papers.first()?.front?.set == booklet.set and match booklet.verdict {
-    :good => not is_repeat and is_whole
-    :repeat => is_repeat
-    :faulty(_) => not is_repeat and not is_whole
-  }
+  papers.first()?.front?.set == booklet.set
+    and (booklet.verdict is :repeat) == is_repeat
+    and (booklet.verdict.fault() is none) == is_whole_set(papers, leaves, booklet.set)
 }
 
 // What was ordered: one whole copy of each set from the job's first to its last, in order, and

@@ -44,8 +44,15 @@ test "each booklet is shown with its own verdict, however the lines are shared" 
 ) {
   var expected = List<(Int, Text)>()
   for at, (set, damage) in booklets {
-    is_repeat = booklets[..at].has((set, :unharmed))
-    expected.push((set, if is_repeat { "REPEAT, already delivered" } else { damage.shown_as }))
+    verdict: Text = if not booklets[..at].has((set, :unharmed)) {
+      damage.shown_as
+    } else if damage is :unharmed {
+      "REPEAT, already delivered"
+    } else {
+      "REPEAT, already delivered, and {damage.shown_as}"
+    }
+
+    expected.push((set, verdict))
   }
 
   stack = stack_of(booklets.map(((set, damage)) => damaged_set(set, damage)))
@@ -85,6 +92,23 @@ test "each figure is in its own row and column" {
       in faulty or repeated sets     17      0
 
     """
+}
+
+test "every damaged booklet counts as faulty, and no booklet is wasted twice" (
+  booklets: List<(SetNumber, Damage)>,
+) {
+  delivered = booklets.map(((set, damage)) => damaged_set(set, damage))
+  shown = Map.of_pairs(figures(small_job(), trial_with(delivered, SheetCounts {})))
+  expect shown.get("  faulty") == "{booklets.count(((_, damage)) => damage is not :unharmed)}"
+
+  var good_sets = Set<Int>(), repeats = 0
+  for (set, damage) in booklets {
+    if good_sets.has(set) { repeats += 1 } else if damage is :unharmed { good_sets.add(set) }
+  }
+
+  expect shown.get("  repeated") == "{repeats}"
+  sheets = delivered.sum(papers => papers.size)
+  expect shown.get("wasted sheets") == "{sheets - good_sets.size * small_job().leaves.size}"
 }
 
 test "a plan is told by its steps that do something" {
