@@ -20,7 +20,8 @@ recovery, whose stack is always right. Where the old one breaks the first three,
    `--first-set`.
 4. Good sheets ahead of a jam aren't thrown away unless their partial set is spoiled, and a restart
    never skips a whole bank of tabs.
-5. A bad booklet is never reported as good, nor a good one as bad.
+5. A bad booklet is never reported as good, nor a good one as bad. A booklet is called faulty exactly
+   when it isn't a whole, sound copy of its set, whether or not it's a repeat.
 6. Every sheet that leaves a tray is counted exactly once, in a good set or as waste.
 7. Neither sheet of a double feed ever reaches a booklet.
 8. No recovery is told what the printer couldn't know. No plan allows for a second sheet that hasn't

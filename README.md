@@ -51,6 +51,12 @@ number of booklets (3 by default), and `--cuts` the tab positions in a bank of t
       tabs                           25     22
       in faulty or repeated sets      9      0
 
+The report calls out these in capitals:
+
+- `FAULTY` is a booklet that isn't a whole, sound copy of its set, and is followed by its first fault.
+- `REPEAT` is a further copy of a set that was delivered in good condition. If it's faulty too, it says
+  so and counts in both rows, but its sheets are wasted only once.
+
 Two more options put the trays out of step. They can be repeated, and mixed with jams.
 
 - `--double TICK` makes the first sheet that's pulled at or after that tick drag the next one along.
@@ -158,10 +164,10 @@ only on the job and the tracking. When the sensor finds a double feed, the old r
 it's a jam at the exit.
 
 **The inspection** (src/inspection.stet). Every booklet that the controller delivers is inspected.
-It's a repeat exactly when its set comes before `--first-set`, or already has a good copy. Otherwise
-it's good if its sheets match the job's, uncreased, and faulty if they don't. A stack is right exactly
-when its paper is one whole copy of each set from `--first-set` to the last, in order, and nothing
-else. Each booklet then has each page once and in order.
+It's a repeat exactly when its set comes before `--first-set`, or already has a good copy. Repeat or
+not, it's faulty exactly when its sheets don't match the job's, or one is creased. If it's neither,
+it's good. A stack is right exactly when its paper is one whole copy of each set from `--first-set` to
+the last, in order, and nothing else. Each booklet then has each page once and in order.
 
 **The comparison** (src/main.stet, src/sweep.stet). Both recoveries have to face the same job, with
 all the jams, double feeds and reloads that were asked for. Part of that is proved. `compare` hands

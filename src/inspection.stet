@@ -78,13 +78,14 @@ pub fn first_fault(job: Job, set: Count, papers: [Paper]) -> Fault? {
 }
 
 // A repeat is any further copy of a set that was already delivered in good condition, as all those
-// before the job's first set were.
-pub type Verdict = good | repeat | faulty(Fault)
+// before the job's first set were. It may be faulty too.
+pub type Verdict = good | repeat(Fault?) | faulty(Fault)
 pub data Booklet { set: Count, verdict: Verdict }
 
 pub fn Verdict.fault(self) -> Fault? {
   match self {
-    :good | :repeat => none
+    :good => none
+    :repeat(fault) => fault
     :faulty(fault) => fault
   }
 }
@@ -99,7 +100,7 @@ spec fn is_judged_truly(
 ) -> Bool {
   is_repeat = booklet.set < first_set or below.has(Booklet { set: booklet.set, verdict: :good })
   papers.first()?.front?.set == booklet.set
-    and (booklet.verdict is :repeat) == is_repeat
+    and (booklet.verdict is :repeat(_)) == is_repeat
     and (booklet.verdict.fault() is none) == is_whole_set(papers, leaves, booklet.set)
 }
 
@@ -155,10 +156,11 @@ pub fn Stack.add(edit self, job: Job, papers: [Paper]) {
     == old @rejected_sheets + if @booklets.last()?.verdict == :good { 0 } else { papers.size }
 
   set = papers[0].front?.set else panic("the path prints the front of every sheet that it collates")
+  fault = first_fault(job, set, papers)
   verdict: Verdict = if set < job.first_set or @good_sets.has(set) {
-    :repeat
-  } else if first_fault(job, set, papers) is some(fault) {
-    :faulty(fault)
+    :repeat(fault)
+  } else if fault is some(found) {
+    :faulty(found)
   } else {
     :good
   }

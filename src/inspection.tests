@@ -44,13 +44,13 @@ test "one bad booklet makes the stack wrong" {
 test "a set is a repeat only once a good copy has been delivered" {
   stack = stack_of([copy good_set(1)[..3], good_set(1), good_set(1)])
   expect stack.booklets.map(booklet => booklet.verdict)
-    == [:faulty(:ends_before(6)), :good, :repeat]
+    == [:faulty(:ends_before(6)), :good, :repeat(none)]
   expect stack.rejected_sheets == 7
 }
 
 test "a further copy of a delivered set is a repeat, even if it's spoiled" {
   stack = stack_of([good_set(1), good_set(2), copy good_set(1)[..3]])
-  expect stack.booklets.map(booklet => booklet.verdict) == [:good, :good, :repeat]
+  expect stack.booklets.map(booklet => booklet.verdict) == [:good, :good, :repeat(:ends_before(6))]
 }
 
 test "a stack that starts at a later set is right only with the rest of the order" (
@@ -62,6 +62,6 @@ test "a stack that starts at a later set is right only with the rest of the orde
 
 test "a copy of a set that was taken away is a repeat" {
   stack = stack_of([good_set(1), good_set(40), good_set(41)], first_set: 41)
-  expect stack.booklets.map(booklet => booklet.verdict) == [:repeat, :repeat, :good]
+  expect stack.booklets.map(booklet => booklet.verdict) == [:repeat(none), :repeat(none), :good]
   expect stack.rejected_sheets == 8
 }

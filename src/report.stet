@@ -115,7 +115,9 @@ fn stack_lines(stack: Stack) -> Text {
 fn verdict_text(booklet: Booklet) -> Text {
   match booklet.verdict {
     :good => "good"
-    :repeat => "REPEAT, already delivered"
+    :repeat(none) => "REPEAT, already delivered"
+    :repeat(some(fault)) =>
+      "REPEAT, already delivered, and FAULTY, {fault_text(booklet.set, fault)}"
     :faulty(fault) => "FAULTY, {fault_text(booklet.set, fault)}"
   }
 }
@@ -163,8 +165,8 @@ fn figures(job: Job, trial: Trial) -> List<(Text, Text)> {
   [
     ("stack", if trial.stack.is_right(job) { "right" } else { "WRONG" }),
     ("  good sets", "{good}/{job.sets_to_print()}"),
-    ("  faulty", "{booklets.count(booklet => booklet.verdict is :faulty(_))}"),
-    ("  repeated", "{booklets.count(booklet => booklet.verdict is :repeat)}"),
+    ("  faulty", "{booklets.count(booklet => booklet.verdict.fault() is not none)}"),
+    ("  repeated", "{booklets.count(booklet => booklet.verdict is :repeat(_))}"),
     ("wasted sheets", "{trial.wasted_sheets()}"),
     ("  plain", "{trial.meters.wasted.plain}"),
     ("  covers", "{trial.meters.wasted.covers}"),
