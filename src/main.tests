@@ -708,3 +708,79 @@ test "a repeat that's ruined is called faulty too, and is wasted once" with scen
     expect lines.has("  in faulty or repeated sets     19      0")
   })
 }
+
+test "a plan that goes back over a delivered set is marked, even if the copy never arrives"
+    with scenarios {
+  stdout = """
+    3 sets of 2 pages on 1 sheet
+
+    Old recovery (C)
+      jam stapler@9: 1 sheet in flight, 0 half printed
+        purge 1, resume at set 1 page 1
+        GOES BACK over set 1, already delivered
+      jam bridge@16: 2 sheets in flight, 0 half printed
+        purge 2, resume at set 2 page 1
+      sets 1-3: good
+
+    New recovery
+      jam stapler@9: 1 sheet in flight, 0 half printed
+        purge 1, resume at set 2 page 1
+      jam bridge@16: 1 sheet in flight, 0 half printed
+        purge 1, resume at set 2 page 1
+      sets 1-3: good
+
+                                    old    new
+    stack                         right  right
+      good sets                     3/3    3/3
+      faulty                          0      0
+      repeated                        0      0
+    wasted sheets                     5      4
+      plain                           5      4
+      covers                          0      0
+      tabs                            0      0
+      in faulty or repeated sets      0      0
+
+    """
+  expect_report("compare 2 --jam stapler@9 --jam bridge@16", stdout)
+}
+
+test "a plan that resumes before a delivered set is marked with that set" with scenarios {
+  stdout = """
+    4 sets of 2 pages on 1 sheet
+
+    Old recovery (C)
+      jam bridge@7: 3 sheets in flight, 1 half printed
+        purge 3, resume at set 2 page 1
+      jam bridge@14: 2 sheets in flight, 0 half printed
+        purge 2, resume at set 3 page 1
+      jam stapler@25: 0 sheets in flight, 0 half printed
+        resume at set 1 page 1
+        GOES BACK over set 3, already delivered
+      set 3: good
+      sets 1-2: good
+      set 3: REPEAT, already delivered
+      set 4: good
+
+    New recovery
+      jam bridge@7: 3 sheets in flight, 1 half printed
+        purge 3, resume at set 1 page 1
+      jam bridge@14: 3 sheets in flight, 1 half printed
+        purge 3, resume at set 1 page 1
+      jam stapler@25: 0 sheets in flight, 0 half printed
+        resume at set 4 page 1
+      sets 1-4: good
+
+                                    old    new
+    stack                         WRONG  right
+      good sets                     4/4    4/4
+      faulty                          0      0
+      repeated                        1      0
+    wasted sheets                     9      9
+      plain                           8      9
+      covers                          0      0
+      tabs                            0      0
+      in faulty or repeated sets      1      0
+
+    """
+  expect_report("compare 2 --sets 4 --jam bridge@7 --jam bridge@14 --jam stapler@25", stdout)
+}
