@@ -111,6 +111,17 @@ pub spec fn fills_order(delivered: [List<Paper>], job: Job) -> Bool {
     and every at, papers in delivered { is_whole_set(papers, job.leaves, job.first_set + at) }
 }
 
+// Whether this is the lowest set, from `from` on, that has a good copy among the booklets, or is none
+// if there's no such set.
+pub spec fn is_lowest_good_set(found: Count?, from: Int, booklets: [Booklet]) -> Bool {
+  (if found is some(set) { set >= from and booklets.has(Booklet { set, verdict: :good }) })
+    and every booklet in booklets {
+      if booklet.verdict is :good and booklet.set >= from {
+        found is some(lowest) and lowest <= booklet.set
+      }
+    }
+}
+
 pub type Stack {
   pub readonly booklets: List<Booklet> = [],
   pub readonly rejected_sheets: Size = 0,  // those in booklets that aren't good

@@ -1,5 +1,6 @@
-import ./printer { Meters, Paper, Plan, SheetCounts }
-import ./samples { good_set, jam_at, small_job, stack_of }
+import ./printer { Cause, Incident, Meters, Paper, Plan, SheetCounts }
+import ./samples { EarlyTick, Few, FirstSet, good_set, jam_at, layouts, small_job, stack_of }
+import ./trial { Recovery }
 
 table Damage | shown_as: Str {
   unharmed   | "good"
@@ -129,6 +130,40 @@ test "a plan is told by its steps that do something" {
   }
 
   expect plan_line(small_job(), stop, plan) == line
+}
+
+// The booklets are thin, so that sets are delivered between the incidents.
+data ShortRun { first_set: FirstSet, sets_to_print: Few, hits: List<(Cause, EarlyTick)> }
+
+fn ShortRun.for_each_trial(self, check: fn(Job, Trial)) {
+  incidents = @hits.map(((cause, tick)) => Incident { cause, tick })
+  for parts in layouts {
+    job = Job(parts, sets: @first_set + @sets_to_print - 1, cuts: 3, first_set: @first_set)
+    for method in Recovery.all { check(job, trial.run(job, incidents, method)) }
+  }
+}
+
+// Reads the set that a stop's lines say to resume at, if they name one.
+fn resumed_set(lines: Str) -> Int? {
+  (_, rest) = lines.cut_text("resume at set ")
+  (try rest).cut(' ').0.to_int()
+}
+
+test "every plan that goes back over a safely delivered set is marked, and no other is" (
+  run: ShortRun,
+) {
+  run.for_each_trial((job, outcome) => {
+    for stop in outcome.stops {
+      text = stop_lines(job, stop)
+      printed_again = outcome.stack.booklets[..stop.sets_delivered].filter(booklet => {
+        booklet.verdict is :good and resumed_set(text) is some(set) and set <= booklet.set
+      })
+
+      lowest = printed_again.map(booklet => booklet.set).min()
+      mark = lowest.map(set => "    GOES BACK over set {set}, already delivered")
+      expect text.lines().size <= 3 and text.lines().get(2) == mark
+    }
+  })
 }
 
 test "only the order's size loses its commas, and only from a later set" {

@@ -1,8 +1,8 @@
 // Runs a job through the C paper path, injecting incidents and restarting by one of the recoveries.
 
 import random
-import ./inspection { Stack }
-import ./job { Job }
+import ./inspection { Stack, is_lowest_good_set }
+import ./job { Count, Job }
 import ./printer {
   Cause, Controller, Event, Incident, Jam, Meters, Paper, Place, Plan, Tick, Tracked,
 }
@@ -19,6 +19,7 @@ pub data Stop {
   in_flight: Size,
   half_printed: Size,
   plan: Plan?,  // This is none if the recovery carried on unaware.
+  goes_back_over: Count? = none,  // the lowest safely delivered set that the plan prints again
 }
 
 pub data Trial {
@@ -49,9 +50,15 @@ pub fn run(job: Job, incidents: [Incident], method: Recovery) -> Trial {
 
   // Each stop is recovered from, by the recovery that was asked for.
   claim recover.calls.size == Controller.run.calls.count(call => call.result is some(:stopped(_)))
-  claim before recover(_, for_job, _, chosen) { for_job == job and chosen == method }
-  claim before recover(_, _, cause, _) {
+  claim before recover(_, for_job, _, chosen, _) { for_job == job and chosen == method }
+  claim before recover(_, _, cause, _, _) {
     last Controller.run returned event and event == :stopped(cause)
+  }
+
+  // Its plan is held against just the booklets that have come out by then.
+  claim before recover(_, _, _, _, so_far) {
+    so_far.delivered == Controller.run.calls.flat_map(call => booklets_in(call.result))
+      and so_far.is_judged_by(job)
   }
 
   claim never uses Controller.restart except [recover]
@@ -64,7 +71,7 @@ pub fn run(job: Job, incidents: [Incident], method: Recovery) -> Trial {
       :doubled => schedule.remove_next(:double)
       :stopped(cause) => {
         if cause is not :double { schedule.remove_next(cause) }
-        stops.push(recover(edit machine, job, cause, method))
+        stops.push(recover(edit machine, job, cause, method, stack))
       }
       :finished => break
     }
@@ -73,7 +80,13 @@ pub fn run(job: Job, incidents: [Incident], method: Recovery) -> Trial {
   Trial { stops, missed: schedule.remaining(), stack, meters: machine.meters() }
 }
 
-fn recover(edit machine: printer.Printer, job: Job, cause: Cause, method: Recovery) -> Stop {
+fn recover(
+  edit machine: printer.Printer,
+  job: Job,
+  cause: Cause,
+  method: Recovery,
+  stack: Stack,
+) -> Stop {
   // The controller restarts once, from the plan that's reported, which is the chosen recovery's.
   claim if result.plan is some(made) {
     Controller.restart.calls.map(call => call.args.plan) == [made]
@@ -94,6 +107,17 @@ fn recover(edit machine: printer.Printer, job: Job, cause: Cause, method: Recove
   // All that goes unanswered is a reload, by the old recovery.
   claim (result.plan is none) == (method is :old and cause is :reload)
 
+  // A plan is marked exactly when it resumes in or before a set that has a good copy in the stack.
+  claim if result.plan is some(made) and job.leaves.size > 0 {
+    is_lowest_good_set(
+      result.goes_back_over,
+      job.first_set + made.resume_at / job.leaves.size,
+      stack.booklets,
+    )
+  } else {
+    result.goes_back_over is none
+  }
+
   tracking = machine.tracking()
   plan: Plan? = match (method, cause) {
     (:old, :double) => machine.old_plan(:exit)
@@ -106,7 +130,7 @@ fn recover(edit machine: printer.Printer, job: Job, cause: Cause, method: Recove
 
   Stop {
     incident: Incident { cause, tick: machine.meters().ticks },
-    sets_delivered: tracking.sets_delivered,
+    sets_delivered: stack.booklets.size,
     collated: tracking.partial_set.size,
     in_flight: tracking.in_flight.size,
     half_printed: tracking.in_flight.count(sheet => is_half_printed(job, sheet)),
