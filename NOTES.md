@@ -17,7 +17,7 @@ recovery, whose stack is always right. Where the old one breaks the first three,
 1. Every delivered set contains each page exactly once and in order.
 2. A tab divider always lands on stock with the right tab position.
 3. Sets that were safely delivered before a jam are never printed again. That includes those before
-   `--first-set`.
+   `--first-set`. Every plan that goes back over a safely delivered set is marked, and no other is.
 4. Good sheets ahead of a jam aren't thrown away unless their partial set is spoiled, and a restart
    never skips a whole bank of tabs.
 5. A bad booklet is never reported as good, nor a good one as bad. A booklet is called faulty exactly

@@ -29,6 +29,7 @@ number of booklets (3 by default), and `--cuts` the tab positions in a bank of t
         keep 1, purge 5, skip 3 tabs, resume at set 1 page 3
       jam collator@30: 7 sheets in flight, 1 half printed
         discard a partial set of 2, purge 7, skip 3 tabs, resume at set 1 page 1
+        GOES BACK over set 1, already delivered
       set 1: good
       set 1: REPEAT, already delivered
       sets 2-4: good
@@ -56,6 +57,9 @@ The report calls out these in capitals:
 - `FAULTY` is a booklet that isn't a whole, sound copy of its set, and is followed by its first fault.
 - `REPEAT` is a further copy of a set that was delivered in good condition. If it's faulty too, it says
   so and counts in both rows, but its sheets are wasted only once.
+- `GOES BACK` marks a plan that resumes in or before a set with a good copy in the stack by that stop,
+  and names the lowest such set. The totals only judge the stack, which can still be `right` if a
+  later jam destroys the copy.
 
 Two more options put the trays out of step. They can be repeated, and mixed with jams.
 
@@ -161,7 +165,8 @@ controller follows the plan, is only tested. Going by the tracking, every plan k
 **The restart** (src/trial.stet). Whenever the controller stops, it's given the chosen recovery's plan,
 unchanged. The one exception is that the old recovery makes no plan for a reload. The new plan depends
 only on the job and the tracking. When the sensor finds a double feed, the old recovery is told that
-it's a jam at the exit.
+it's a jam at the exit. A plan is marked exactly when it resumes in or before a set that has a good
+copy among the booklets delivered by then, and the mark names the lowest such set.
 
 **The inspection** (src/inspection.stet). Every booklet that the controller delivers is inspected.
 It's a repeat exactly when its set comes before `--first-set`, or already has a good copy. Repeat or

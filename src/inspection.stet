@@ -111,10 +111,12 @@ pub spec fn fills_order(delivered: [List<Paper>], job: Job) -> Bool {
     and every at, papers in delivered { is_whole_set(papers, job.leaves, job.first_set + at) }
 }
 
-// Whether this is the lowest set, from `from` on, that has a good copy among the booklets, or is none
-// if there's no such set.
+// Whether this is the lowest set, from `from` on, that has a good copy among the booklets, or is
+// none if there's no such set.
 pub spec fn is_lowest_good_set(found: Count?, from: Int, booklets: [Booklet]) -> Bool {
-  (if found is some(set) { set >= from and booklets.has(Booklet { set, verdict: :good }) })
+  (if found is some(set) {
+    set >= from and booklets.has(Booklet { set, verdict: :good })
+  })
     and every booklet in booklets {
       if booklet.verdict is :good and booklet.set >= from {
         found is some(lowest) and lowest <= booklet.set
@@ -125,7 +127,7 @@ pub spec fn is_lowest_good_set(found: Count?, from: Int, booklets: [Booklet]) ->
 pub type Stack {
   pub readonly booklets: List<Booklet> = [],
   pub readonly rejected_sheets: Size = 0,  // those in booklets that aren't good
-  good_sets: Set<Count> = Set(),
+  good_sets: List<Count> = [],
 
   // Only the verdicts are stored, so the claims keep the paper and what it was compared with.
   pub readonly delivered: ProofOnly<List<List<Paper>>> = proof_only([]),
@@ -135,6 +137,7 @@ pub type Stack {
   claim every set: Count {
     @good_sets.has(set) == @booklets.has(Booklet { set, verdict: :good })
   }
+  claim @good_sets.is_sorted()
   claim @delivered.size == @booklets.size and every at, booklet in @booklets {
     is_judged_truly(booklet, @delivered[at], @leaves, @first_set, @booklets[..at])
   }
@@ -168,7 +171,7 @@ pub fn Stack.add(edit self, job: Job, papers: [Paper]) {
 
   set = papers[0].front?.set else panic("the path prints the front of every sheet that it collates")
   fault = first_fault(job, set, papers)
-  verdict: Verdict = if set < job.first_set or @good_sets.has(set) {
+  verdict: Verdict = if set < job.first_set or @lowest_good_set(from: set) == set {
     :repeat(fault)
   } else if fault is some(found) {
     :faulty(found)
@@ -178,7 +181,18 @@ pub fn Stack.add(edit self, job: Job, papers: [Paper]) {
 
   @booklets.push(Booklet { set, verdict })
   @delivered = proof_only(@delivered + [papers])
-  if verdict is :good { @good_sets.add(set) } else { @rejected_sheets += papers.size }
+  if verdict is :good {
+    // Sets come nearly in order, so this seldom moves any.
+    @good_sets.insert(@good_sets.partition_point(good => good < set), set)
+  } else {
+    @rejected_sheets += papers.size
+  }
+}
+
+pub fn Stack.lowest_good_set(self, from: Int) -> Count? {
+  claim is_lowest_good_set(result, from, @booklets)
+
+  @good_sets.get(@good_sets.partition_point(good => good < from))
 }
 
 // Whether this is the stack that was ordered: one good booklet for each set to print, in order.

@@ -70,7 +70,12 @@ fn stop_lines(job: Job, stop: Stop) -> Text {
 
   plan = stop.plan else return "  {title}: not noticed\n"
   caught = "{counted(stop.in_flight, "sheet")} in flight, {stop.half_printed} half printed"
-  "  {title}: {caught}\n    {plan_line(job, stop, plan)}\n"
+  var lines = "  {title}: {caught}\n    {plan_line(job, stop, plan)}\n"
+  if stop.goes_back_over is some(set) {
+    lines += "    GOES BACK over set {set}, already delivered\n"
+  }
+
+  lines
 }
 
 fn plan_line(job: Job, stop: Stop, plan: Plan) -> Text {
@@ -84,7 +89,7 @@ fn plan_line(job: Job, stop: Stop, plan: Plan) -> Text {
   if purged > 0 { steps.push("purge {purged}") }
   if plan.tabs_to_skip > 0 { steps.push("skip {counted(plan.tabs_to_skip, "tab")}") }
 
-  set = job.first_set + plan.resume_at / job.leaves.size
+  set = job.set_of(plan.resume_at)
   page = job.leaves[plan.resume_at % job.leaves.size].front
   steps.push(
     if set > job.sets { "nothing left to print" } else { "resume at set {set} page {page}" }

@@ -127,6 +127,7 @@ test "a plan is told by its steps that do something" {
     in_flight: 2,
     half_printed: 0,
     plan,
+    goes_back_over: none,
   }
 
   expect plan_line(small_job(), stop, plan) == line

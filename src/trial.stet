@@ -18,8 +18,8 @@ pub data Stop {
   collated: Size,
   in_flight: Size,
   half_printed: Size,
-  plan: Plan?,  // This is none if the recovery carried on unaware.
-  goes_back_over: Count? = none,  // the lowest safely delivered set that the plan prints again
+  plan: Plan?,             // This is none if the recovery carried on unaware.
+  goes_back_over: Count?,  // the lowest safely delivered set that the plan would print again
 }
 
 pub data Trial {
@@ -135,6 +135,11 @@ fn recover(
     in_flight: tracking.in_flight.size,
     half_printed: tracking.in_flight.count(sheet => is_half_printed(job, sheet)),
     plan,
+    goes_back_over: if plan is some(made) {
+      stack.lowest_good_set(from: job.set_of(made.resume_at))
+    } else {
+      none
+    },
   }
 }
 

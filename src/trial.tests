@@ -11,6 +11,7 @@ fn expect_rules_kept(job: Job, incidents: [Incident]) {
   expect trial.stack.is_right(job)
   for stop in trial.stops {
     expect stop.plan is some(plan) and plan.resume_at >= stop.sets_delivered * job.leaves.size
+    expect stop.goes_back_over is none
   }
 
   // Each incident is reported once, except for a double feed that a jam found.
@@ -310,7 +311,12 @@ test "a run from a later set has the random jams, stops and waste of a whole ord
   for method in Recovery.all {
     trial = run(job, incidents, method)
     whole = run(whole_job, incidents, method)
-    expect trial.stops == whole.stops and trial.missed == whole.missed
+    renumbered = whole.stops.map(stop => Stop {
+      ..stop,
+      goes_back_over: stop.goes_back_over.map(set => set + job.first_set - 1),
+    })
+
+    expect trial.stops == renumbered and trial.missed == whole.missed
     expect trial.meters == whole.meters and trial.wasted_sheets() == whole.wasted_sheets()
     expect trial.stack.booklets.all(booklet => job.first_set <= booklet.set <= job.sets)
   }
