@@ -784,3 +784,178 @@ test "a plan that resumes before a delivered set is marked with that set" with s
     """
   expect_report("compare 2 --sets 4 --jam bridge@7 --jam bridge@14 --jam stapler@25", stdout)
 }
+
+test "random jams that all come before the first delivery leave both recoveries untried"
+    with scenarios {
+  stdout = """
+    3 sets of 15 pages on 9 sheets, with 2 dividers on 5-cut tabs
+
+    Old recovery (C)
+      jam feeder@3: 2 sheets in flight, 1 half printed
+        purge 2, skip 4 tabs, resume at set 1 page 1
+      jam bridge@7: 1 sheet in flight, 1 half printed
+        purge 1, skip 1 tab, resume at set 1 page 1
+      jam inverter@10: 2 sheets in flight, 1 half printed
+        purge 2, skip 4 tabs, resume at set 1 page 1
+      jam exit@11: 1 sheet in flight, 0 half printed
+        purge 1, skip 4 tabs, resume at set 1 page 1
+      jam exit@16: 1 sheet in flight, 0 half printed
+        purge 1, resume at set 1 page 1
+      jam feeder@17: 0 sheets in flight, 0 half printed
+        resume at set 1 page 1
+      jam inverter@17: 0 sheets in flight, 0 half printed
+        resume at set 1 page 1
+      jam exit@17: 0 sheets in flight, 0 half printed
+        resume at set 1 page 1
+      jam inverter@21: 3 sheets in flight, 0 half printed
+        purge 3, skip 4 tabs, resume at set 1 page 1
+      jam feeder@22: 0 sheets in flight, 0 half printed
+        skip 4 tabs, resume at set 1 page 1
+      jam back@23: 1 sheet in flight, 0 half printed
+        purge 1, skip 4 tabs, resume at set 1 page 1
+      jam bridge@26: 1 sheet in flight, 1 half printed
+        purge 1, skip 2 tabs, resume at set 1 page 1
+      jam collator@34: 5 sheets in flight, 2 half printed
+        discard a partial set of 1, purge 5, skip 3 tabs, resume at set 1 page 1
+      jam front@37: 0 sheets in flight, 0 half printed
+        skip 1 tab, resume at set 1 page 1
+      jam inverter@37: 0 sheets in flight, 0 half printed
+        skip 1 tab, resume at set 1 page 1
+      jam feeder@38: 0 sheets in flight, 0 half printed
+        skip 1 tab, resume at set 1 page 1
+      jam exit@41: 2 sheets in flight, 1 half printed
+        purge 2, skip 4 tabs, resume at set 1 page 1
+      jam bridge@43: 1 sheet in flight, 0 half printed
+        purge 1, skip 3 tabs, resume at set 1 page 1
+      jam stapler@62: 4 sheets in flight, 0 half printed
+        purge 4, skip 4 tabs, resume at set 1 page 1
+      jam stapler@82: 4 sheets in flight, 0 half printed
+        purge 4, skip 4 tabs, resume at set 1 page 1
+      sets 1-3: good
+      UNTRIED: no restart came after a delivery
+
+    New recovery
+      jam feeder@3: 2 sheets in flight, 1 half printed
+        keep 2, resume at set 1 page 4
+      jam bridge@7: 5 sheets in flight, 2 half printed
+        purge 5, skip 3 tabs, resume at set 1 page 1
+      jam inverter@10: 1 sheet in flight, 1 half printed
+        keep 1, skip 1 tab, resume at set 1 page 3
+      jam exit@11: 1 sheet in flight, 1 half printed
+        keep 1, resume at set 1 page 3
+      jam exit@16: 5 sheets in flight, 2 half printed
+        keep 5, skip 3 tabs, resume at set 1 page 11
+      jam feeder@17: 5 sheets in flight, 2 half printed
+        keep 5, skip 3 tabs, resume at set 1 page 11
+      jam inverter@17: 4 sheets in flight, 1 half printed
+        keep 2, purge 2, skip 4 tabs, resume at set 1 page 6
+      jam exit@17: 1 sheet in flight, 0 half printed
+        purge 1, skip 3 tabs, resume at set 1 page 3
+      jam inverter@21: 1 sheet in flight, 0 half printed
+        keep 1, resume at set 1 page 4
+      jam feeder@22: 1 sheet in flight, 0 half printed
+        keep 1, resume at set 1 page 4
+      jam back@23: 2 sheets in flight, 0 half printed
+        keep 2, resume at set 1 page 6
+      jam collator@24: 3 sheets in flight, 0 half printed
+        discard a partial set of 1, purge 3, skip 4 tabs, resume at set 1 page 1
+      jam bridge@26: 1 sheet in flight, 0 half printed
+        keep 1, skip 3 tabs, resume at set 1 page 3
+      jam front@37: 6 sheets in flight, 0 half printed
+        keep 4, purge 2, skip 3 tabs, resume at set 1 page 11
+      jam inverter@37: 3 sheets in flight, 0 half printed
+        keep 3, skip 4 tabs, resume at set 1 page 10
+      jam feeder@38: 2 sheets in flight, 0 half printed
+        keep 2, skip 3 tabs, resume at set 1 page 10
+      jam exit@41: 0 sheets in flight, 0 half printed
+        resume at set 1 page 10
+      jam bridge@43: 2 sheets in flight, 0 half printed
+        keep 2, skip 3 tabs, resume at set 1 page 13
+      jam stapler@52: 4 sheets in flight, 0 half printed
+        purge 4, skip 4 tabs, resume at set 1 page 1
+      jam stapler@72: 4 sheets in flight, 0 half printed
+        purge 4, skip 4 tabs, resume at set 1 page 1
+      sets 1-3: good
+      UNTRIED: no restart came after a delivery
+
+                                    old    new
+    stack                         right  right
+      good sets                     3/3    3/3
+      faulty                          0      0
+      repeated                        0      0
+    wasted sheets                    95     85
+      plain                          20     27
+      covers                         21      9
+      tabs                           54     49
+      in faulty or repeated sets      0      0
+
+    """
+  expect_report("compare cover tab 6 tab 3 cover --random 20", stdout)
+}
+
+test "each recovery is called untried by its own run" with scenarios {
+  stdout = """
+    3 sets of 15 pages on 9 sheets, with 2 dividers on 5-cut tabs
+
+    Old recovery (C)
+      jam aligner@9: 6 sheets in flight, 1 half printed
+        keep 1, purge 5, skip 4 tabs, resume at set 1 page 6
+      jam back@26: 4 sheets in flight, 0 half printed
+        keep 1, purge 3, skip 4 tabs, resume at set 2 page 3
+      sets 1-3: good
+      UNTRIED: no restart came after a delivery
+
+    New recovery
+      jam aligner@9: 6 sheets in flight, 1 half printed
+        keep 5, purge 1, skip 3 tabs, resume at set 1 page 13
+      jam back@26: 4 sheets in flight, 2 half printed
+        keep 2, purge 2, skip 1 tab, resume at set 2 page 13
+      sets 1-3: good
+
+                                    old    new
+    stack                         right  right
+      good sets                     3/3    3/3
+      faulty                          0      0
+      repeated                        0      0
+    wasted sheets                    26     14
+      plain                           6      2
+      covers                          1      3
+      tabs                           19      9
+      in faulty or repeated sets      0      0
+
+    """
+  expect_report("compare cover tab 6 tab 3 cover --random 2 --seed 60", stdout)
+}
+
+test "a run of one set is never called untried" with scenarios {
+  stdout = """
+    5 sets of 20 pages on 10 sheets, starting at set 5
+
+    Old recovery (C)
+      jam exit@8: 6 sheets in flight, 2 half printed
+        keep 1, purge 5, resume at set 5 page 5
+      jam bridge@11: 3 sheets in flight, 1 half printed
+        purge 3, resume at set 5 page 5
+      set 5: good
+
+    New recovery
+      jam exit@8: 6 sheets in flight, 2 half printed
+        keep 1, purge 5, resume at set 5 page 5
+      jam bridge@11: 3 sheets in flight, 1 half printed
+        keep 3, resume at set 5 page 11
+      set 5: good
+
+                                    old    new
+    stack                         right  right
+      good sets                     1/1    1/1
+      faulty                          0      0
+      repeated                        0      0
+    wasted sheets                     9      6
+      plain                           9      6
+      covers                          0      0
+      tabs                            0      0
+      in faulty or repeated sets      0      0
+
+    """
+  expect_report("compare 20 --sets 5 --first-set 5 --random 2", stdout)
+}
