@@ -1,7 +1,7 @@
 // These tests run the real main, and the real C code, on a simulated machine.
 import server/scenarios { CommandResult, run_command, start_command }
 import ./printer { Cause, Controller, Event, Incident, Printer, Tracking }
-import ./samples { jam_at }
+import ./samples { EarlyTick, Few, jam_at, layouts, reload_at }
 
 fn with_tool(scene: fn()) { scenarios.run(main, autostart: false, scene) }
 
@@ -958,4 +958,46 @@ test "a run of one set is never called untried" with scenarios {
 
     """
   expect_report("compare 20 --sets 5 --first-set 5 --random 2", stdout)
+}
+
+type UpToThree = Int where 0 <= it <= 3
+
+// Whether the controller, since the first `skipped` of its runs, has been restarted after it had
+// delivered a booklet. It's restarted after every stop but a reload under the old recovery.
+fn has_restart_after_delivery(skipped: Size, method: trial.Recovery) -> Bool {
+  events = Controller.run.calls[skipped..].filter_map(call => call.result)
+  first = events.find_where(event => event is :delivered(_)) else return false
+  events[first..].any(event => event is :stopped(cause) and (method, cause) != (:old, :reload))
+}
+
+test "random jams on several sets either restart after a delivery, or the section ends by saying so" (
+  first_set: Few,
+  more_sets: UpToThree,
+  random: UpToThree,
+  seed: Int,
+  jam: Jam?,
+  reload: EarlyTick?,
+) {
+  job = Job(each(layouts), sets: first_set + more_sets, cuts: 3, first_set: first_set)
+  var options = Incidents { jams: [], doubles: [], reloads: [], random, seed }
+  var incidents = trial.random_jams(job, random, seed).map(drawn => drawn.incident())
+  if jam is some(chosen) {
+    options.jams.push(chosen)
+    incidents.push(chosen.incident())
+  }
+
+  if reload is some(tick) {
+    options.reloads.push(TickOption { tick })
+    incidents.push(reload_at(tick))
+  }
+
+  sections = compare(job, options).text.split_text("\n\n").map(section => copy section)
+  for at, method in trial.Recovery.all {
+    skipped = Controller.run.calls.size
+    _ = trial.run(job, incidents, method)
+    is_untried = random > 0 and more_sets > 0 and not has_restart_after_delivery(skipped, method)
+    section = sections[1 + at]
+    expect section.ends_with("\n  UNTRIED: no restart came after a delivery") == is_untried
+    expect section.count("UNTRIED") == if is_untried { 1 } else { 0 }
+  }
 }
