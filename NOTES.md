@@ -59,6 +59,9 @@ recovery, whose stack is always right. Where the old one breaks the first three,
   always gives both the same problem.
 - A stop's counts of sheets in flight and half printed leave out the sheet that it destroyed, and
   those already bound for the purge tray. The tabs that a plan skips include any spare ones still due.
+- For `UNTRIED`, any booklet is a delivery, even a faulty one, and any plan is a restart, even one for
+  a `--jam` or with nothing left to print. A reload that's not noticed isn't a plan. A run that
+  delivers nothing is untried.
 - A set that never arrives has no line in the listing. It only shows in the count of good sets.
 - A sheet keeps the page that it was fed for, so one that's behind a gap is purged even if it's blank.
 - A booklet counts as the set that its first page names, and only its first fault is shown. Faulty

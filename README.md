@@ -60,6 +60,10 @@ The report calls out these in capitals:
 - `GOES BACK` marks a plan that resumes in or before a set with a good copy in the stack by that stop,
   and names the lowest such set. The totals only judge the stack, which can still be `right` if a
   later jam destroys the copy.
+- `UNTRIED` ends a recovery's section if `--random` is above 0, the run is for more than one set, and
+  that recovery made no plan after its first booklet reached the stack. Its stack then says nothing
+  about whether it reprints delivered sets. Random jams are drawn over the ticks of a clean run, and
+  each one holds the job back, so many jams bunch up in the early sets. Use fewer jams or more sets.
 
 Two more options put the trays out of step. They can be repeated, and mixed with jams.
 
@@ -210,7 +214,10 @@ checked on every run, by the inspection. These are tested:
 - With nothing going wrong, both recoveries deliver the sets from the first set to the last, in order.
   With or without incidents, their stops and waste are those of a whole order of that many sets, and
   neither delivers an earlier set. That's tried on generated jobs, first sets and incidents.
-- The report shows each booklet with its own verdict, and each figure in its own row.
+- The report shows each booklet with its own verdict, each plan with its own mark, and each figure in
+  its own row.
+- A section ends with `UNTRIED` just when it should. That's tried on generated comparisons, against
+  the order of the controller's deliveries and stops.
 
 The generated comparisons with the model draw at most 32 parts, so each is also run on a booklet of 72.
 

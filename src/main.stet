@@ -75,7 +75,7 @@ fn compare(job: Job, options: Incidents) -> Outcome {
     and result.is_new_right == fills_order(outcome.stack.delivered, job)
 
   // The report compares the old recovery with the new one, on this job and the same incidents.
-  claim before report.comparison(shown_job, shown_old, shown_new) {
+  claim before report.comparison(shown_job, shown_old, shown_new, _) {
     shown_job == job and any trial.random_jams(for_job, count, seed) returned drawn {
       for_job == job
         and count == options.random
@@ -92,7 +92,7 @@ fn compare(job: Job, options: Incidents) -> Outcome {
   with_old = trial.run(job, incidents, :old)
   with_new = trial.run(job, incidents, :new)
   Outcome {
-    text: report.comparison(job, with_old, with_new),
+    text: report.comparison(job, with_old, with_new, has_random_jams: options.random > 0),
     is_new_right: with_new.stack.is_right(job),
   }
 }

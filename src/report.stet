@@ -7,11 +7,11 @@ import ./printer { Image, Plan }
 import ./sweep { Sweep, Tally }
 import ./trial { Stop, Trial }
 
-pub fn comparison(job: Job, with_old: Trial, with_new: Trial) -> Text {
+pub fn comparison(job: Job, with_old: Trial, with_new: Trial, has_random_jams: Bool) -> Text {
   sections = [
     job_line(job),
-    "Old recovery (C)\n{story(job, with_old)}",
-    "New recovery\n{story(job, with_new)}",
+    "Old recovery (C)\n{story(job, with_old, has_random_jams)}",
+    "New recovery\n{story(job, with_new, has_random_jams)}",
     totals(job, with_old, with_new),
   ]
   sections.join("\n")
@@ -54,11 +54,16 @@ fn job_line(job: Job) -> Text {
   "{line}\n"
 }
 
-fn story(job: Job, trial: Trial) -> Text {
+fn story(job: Job, trial: Trial, has_random_jams: Bool) -> Text {
   var text = ""
   for stop in trial.stops { text += stop_lines(job, stop) }
   for incident in trial.missed { text += "  {incident} met no paper\n" }
-  text + stack_lines(trial.stack)
+  text += stack_lines(trial.stack)
+  if has_random_jams and job.sets_to_print() > 1 and not trial.has_restart_after_delivery() {
+    text += "  UNTRIED: no restart came after a delivery\n"
+  }
+
+  text
 }
 
 fn stop_lines(job: Job, stop: Stop) -> Text {
