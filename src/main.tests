@@ -1001,3 +1001,47 @@ test "random jams on several sets either restart after a delivery, or the sectio
     expect section.count("UNTRIED") == if is_untried { 1 } else { 0 }
   }
 }
+
+test "a lost set is named after the stack" with scenarios {
+  with_tool(() => {
+    expect run_command("compare 2 --jam bridge@8").stdout
+      .contains("\n  set 1: good\n  set 3: good\n  set 2: MISSING\n\nNew recovery\n")
+  })
+}
+
+test "a set that's stapled to a repeat of the one before is lost" with scenarios {
+  stdout = """
+    3 sets of 20 pages on 10 sheets
+
+    Old recovery (C)
+      jam collator@21: 7 sheets in flight, 2 half printed
+        discard a partial set of 4, purge 7, resume at set 1 page 1
+        GOES BACK over set 1, already delivered
+      jam bridge@37: 6 sheets in flight, 2 half printed
+        purge 6, resume at set 2 page 1
+      set 1: good
+      set 1: REPEAT, already delivered, and FAULTY, page 1 of set 2 is where page 19 should be
+      set 3: good
+      set 2: MISSING
+
+    New recovery
+      jam collator@21: 7 sheets in flight, 2 half printed
+        discard a partial set of 4, purge 7, resume at set 2 page 1
+      jam bridge@37: 6 sheets in flight, 2 half printed
+        purge 6, resume at set 2 page 19
+      sets 1-3: good
+
+                                    old    new
+    stack                         WRONG  right
+      good sets                     2/3    3/3
+      faulty                          1      0
+      repeated                        1      0
+    wasted sheets                    37     18
+      plain                          18     18
+      covers                          0      0
+      tabs                            0      0
+      in faulty or repeated sets     19      0
+
+    """
+  expect_report("compare 20 --jam collator@21 --jam bridge@37", stdout)
+}
