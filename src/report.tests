@@ -167,6 +167,37 @@ test "every plan that goes back over a safely delivered set is marked, and no ot
   })
 }
 
+// The listing has the stack's booklets, and then each other set of the run, in the fewest lines.
+fn expect_every_set_named(job: Job, outcome: Trial) {
+  text = story(job, Trial { ..outcome, stops: [], missed: [] }, has_random_jams: false)
+  var expected = outcome.stack.booklets.map(booklet => (Int(booklet.set), verdict_text(booklet)))
+  var gaps = 0
+  for set in job.first_set..=job.sets {
+    if outcome.stack.booklets.any(booklet => booklet.set == set) { continue }
+    if not expected.has((set - 1, "MISSING")) { gaps += 1 }
+    expected.push((set, "MISSING"))
+  }
+
+  expect read_back(text) == expected and text.count("MISSING") == gaps
+}
+
+test "every set of the run is named, by a booklet or as missing, whatever is in the stack" (
+  first_set: SetNumber,
+  sets_to_print: Few,
+  booklets: List<(Few, Damage)>,
+) {
+  job = Job([:cover, :divider, :body(3)], first_set + sets_to_print - 1, 3, first_set)
+  var outcome = trial_with([], SheetCounts {})
+  outcome.stack = stack_of(booklets.map(((set, damage)) => damaged_set(set, damage)), first_set)
+  expect_every_set_named(job, outcome)
+}
+
+test "every set of the run is named, by a booklet or as missing, whatever the incidents" (
+  run: ShortRun,
+) {
+  run.for_each_trial((job, outcome) => expect_every_set_named(job, outcome))
+}
+
 test "only the order's size loses its commas, and only from a later set" {
   (first_set, line) = each(
     (1, "1,000 sets of 2,000 pages on 1,000 sheets\n"),
