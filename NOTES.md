@@ -28,6 +28,7 @@ recovery, whose stack is always right. Where the old one breaks the first three,
    been found yet.
 9. With nothing going wrong, both recoveries deliver the sets from `--first-set` to the last, in order,
    with the waste of a whole order of that many sets.
+10. Every set of the run is named in the listing, by a booklet or as missing, and never both.
 
 ## Other rules
 - Sets are numbered, so the stack has to be in order. When the stapler wrecks a set, what's been
@@ -62,10 +63,10 @@ recovery, whose stack is always right. Where the old one breaks the first three,
 - For `UNTRIED`, any booklet is a delivery, even a faulty one, and any plan is a restart, even one for
   a `--jam` or with nothing left to print. A reload that's not noticed isn't a plan. A run that
   delivers nothing is untried.
-- A set that never arrives has no line in the listing. It only shows in the count of good sets.
 - A sheet keeps the page that it was fed for, so one that's behind a gap is purged even if it's blank.
-- A booklet counts as the set that its first page names, and only its first fault is shown. Faulty
-  and repeated booklets count as waste, and so does a partial set that's left when the job ends.
+- A booklet counts as the set that its first page names, and only its first fault is shown. So a set
+  is missing if its only copy is stapled behind another set's sheets. Faulty and repeated booklets
+  count as waste, and so does a partial set that's left when the job ends.
 - Lost output exits with 3 even if the new recovery's stack is wrong. A reader that closes the pipe
   ends the command with 141.
 - Sets, cuts and a booklet's pages each go up to 2,147,483,647, the most that the C controller's int

@@ -60,6 +60,8 @@ The report calls out these in capitals:
 - `GOES BACK` marks a plan that resumes in or before a set with a good copy in the stack by that stop,
   and names the lowest such set. The totals only judge the stack, which can still be `right` if a
   later jam destroys the copy.
+- `MISSING` is a set of this run that no booklet counts as, not even a faulty one. These follow the
+  stack's lines, lowest first.
 - `UNTRIED` ends a recovery's section if `--random` is above 0, the run is for more than one set, and
   that recovery made no plan after its first booklet reached the stack. Its stack then says nothing
   about whether it reprints delivered sets. Random jams are drawn over the ticks of a clean run, and
@@ -177,6 +179,7 @@ It's a repeat exactly when its set comes before `--first-set`, or already has a 
 not, it's faulty exactly when its sheets don't match the job's, or one is creased. If it's neither,
 it's good. A stack is right exactly when its paper is one whole copy of each set from `--first-set` to
 the last, in order, and nothing else. Each booklet then has each page once and in order.
+The missing sets are just those of the run that no booklet counts as, each once and lowest first.
 
 **The comparison** (src/main.stet, src/sweep.stet). Both recoveries have to face the same job, with
 all the jams, double feeds and reloads that were asked for. Part of that is proved. `compare` hands
@@ -214,8 +217,8 @@ checked on every run, by the inspection. These are tested:
 - With nothing going wrong, both recoveries deliver the sets from the first set to the last, in order.
   With or without incidents, their stops and waste are those of a whole order of that many sets, and
   neither delivers an earlier set. That's tried on generated jobs, first sets and incidents.
-- The report shows each booklet with its own verdict, each plan with its own mark, and each figure in
-  its own row.
+- The report shows each booklet with its own verdict, each plan with its own mark, each missing set,
+  and each figure in its own row.
 - A section ends with `UNTRIED` just when it should. That's tried on generated comparisons, against
   the order of the controller's deliveries and stops.
 

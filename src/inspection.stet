@@ -195,6 +195,37 @@ pub fn Stack.lowest_good_set(self, from: Int) -> Count? {
   @good_sets.get(@good_sets.partition_point(good => good < from))
 }
 
+pub fn Stack.missing_sets(self, job: Job) -> List<Count> {
+  // Each set of the run has a booklet or is missing, and never both. No other set is missing.
+  claim every set: Count {
+    result.has(set)
+      == (job.first_set <= set <= job.sets and not @booklets.any(booklet => booklet.set == set))
+  }
+
+  claim every at in 1..result.size { result[at - 1] < result[at] }
+
+  var has_booklet = List.filled(job.sets_to_print(), false)
+  for done, booklet in @booklets {
+    invariant every at, is_found in has_booklet {
+      is_found == @booklets[..done].any(each => each.set == job.first_set + at)
+    }
+
+    if job.first_set <= booklet.set <= job.sets { has_booklet[booklet.set - job.first_set] = true }
+  }
+
+  var missing = List<Count>()
+  for at, is_found in has_booklet {
+    invariant every set: Count {
+      missing.has(set)
+        == (job.first_set <= set < job.first_set + at and not has_booklet[set - job.first_set])
+    }
+
+    if not is_found { missing.push(job.first_set + at) }
+  }
+
+  missing
+}
+
 // Whether this is the stack that was ordered: one good booklet for each set to print, in order.
 pub fn Stack.is_right(self, job: Job) -> Bool {
   claim if @is_judged_by(job) { result == fills_order(@delivered, job) }

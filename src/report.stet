@@ -59,6 +59,7 @@ fn story(job: Job, trial: Trial, has_random_jams: Bool) -> Text {
   for stop in trial.stops { text += stop_lines(job, stop) }
   for incident in trial.missed { text += "  {incident} met no paper\n" }
   text += stack_lines(trial.stack)
+  text += set_lines(trial.stack.missing_sets(job), set => set, _ => "MISSING")
   if has_random_jams and job.sets_to_print() > 1 and not trial.has_restart_after_delivery() {
     text += "  UNTRIED: no restart came after a delivery\n"
   }
@@ -102,19 +103,23 @@ fn plan_line(job: Job, stop: Stop, plan: Plan) -> Text {
   steps.join(", ")
 }
 
-// Lists the stack from the bottom up. Consecutive sets with the same verdict share a line.
+// Lists the stack from the bottom up.
 fn stack_lines(stack: Stack) -> Text {
+  set_lines(stack.booklets, booklet => booklet.set, booklet => verdict_text(booklet))
+}
+
+// Consecutive sets with the same verdict share a line.
+fn set_lines<T>(items: [T], set_of: fn(T) -> Count, verdict_of: fn(T) -> Text) -> Text {
   var text = "", run_start = 0
-  for at, booklet in stack.booklets {
-    verdict = verdict_text(booklet)
-    if stack.booklets.get(at + 1) is some(next)
-        and next.set == booklet.set + 1
-        and verdict_text(next) == verdict {
+  for at, item in items {
+    set = set_of(item)
+    verdict = verdict_of(item)
+    if items.get(at + 1) is some(next) and set_of(next) == set + 1 and verdict_of(next) == verdict {
       continue
     }
 
-    first = stack.booklets[run_start].set
-    sets = if first == booklet.set { "set {first}" } else { "sets {first}-{booklet.set}" }
+    first = set_of(items[run_start])
+    sets = if first == set { "set {first}" } else { "sets {first}-{set}" }
     text += "  {sets}: {verdict}\n"
     run_start = at + 1
   }
