@@ -583,7 +583,7 @@ test "ticks count from the start of the run, and not of the order" with scenario
 
 test "a run can end the largest order" with scenarios {
   stdout = """
-    2147483647 sets of 4 pages on 3 sheets, with 1 divider on 2-cut tabs, starting at set 2147483646
+    2,147,483,647 sets of 4 pages on 3 sheets, with 1 divider on 2-cut tabs, starting at set 2147483646
 
     Old recovery (C)
       sets 2147483646-2147483647: good
@@ -1044,4 +1044,54 @@ test "a set that's stapled to a repeat of the one before is lost" with scenarios
 
     """
   expect_report("compare 20 --jam collator@21 --jam bridge@37", stdout)
+}
+
+test "the order's size has its commas beside a first set, and the sets' own numbers have none"
+    with scenarios {
+  stdout = """
+    1,000 sets of 2 pages on 1 sheet, starting at set 997
+
+    Old recovery (C)
+      jam bridge@7: 3 sheets in flight, 1 half printed
+        purge 3, resume at set 998 page 1
+      jam bridge@15: 1 sheet in flight, 0 half printed
+        purge 1, resume at set 1000 page 1
+      jam bridge@22: 0 sheets in flight, 0 half printed
+        nothing left to print
+      set 998: good
+      set 997: MISSING
+      sets 999-1000: MISSING
+
+    New recovery
+      jam bridge@7: 3 sheets in flight, 1 half printed
+        purge 3, resume at set 997 page 1
+      jam bridge@15: 2 sheets in flight, 0 half printed
+        purge 2, resume at set 998 page 1
+      jam bridge@22: 2 sheets in flight, 0 half printed
+        purge 2, resume at set 998 page 1
+      sets 997-1000: good
+
+                                    old    new
+    stack                         WRONG  right
+      good sets                     1/4    4/4
+      faulty                          0      0
+      repeated                        0      0
+    wasted sheets                     7     10
+      plain                           7     10
+      covers                          0      0
+      tabs                            0      0
+      in faulty or repeated sets      0      0
+
+    """
+  expect_report(
+    "compare 2 --sets 1000 --first-set 997 --jam bridge@7 --jam bridge@15 --jam bridge@22",
+    stdout,
+  )
+}
+
+test "a sweep from a later set gives the order's size its commas too" with scenarios {
+  with_tool(() => {
+    text = run_command("sweep 1 --sets 1000 --first-set 1000").stdout
+    expect text.starts_with("1,000 sets of 1 page on 1 sheet, starting at set 1000\n")
+  })
 }

@@ -198,10 +198,10 @@ test "every set of the run is named, by a booklet or as missing, whatever the in
   run.for_each_trial((job, outcome) => expect_every_set_named(job, outcome))
 }
 
-test "only the order's size loses its commas, and only from a later set" {
+test "the first line's counts have their commas, from any first set" {
   (first_set, line) = each(
     (1, "1,000 sets of 2,000 pages on 1,000 sheets\n"),
-    (2, "1000 sets of 2,000 pages on 1,000 sheets, starting at set 2\n"),
+    (2, "1,000 sets of 2,000 pages on 1,000 sheets, starting at set 2\n"),
   )
   expect job_line(Job([:body(2000)], sets: 1000, cuts: 5, first_set: first_set)) == line
 }
