@@ -1,10 +1,6 @@
 # Notes
 
 ## Open questions
-- Should a report's first line say `1,000 sets` or `1000 sets`? It had the comma before `--first-set`,
-  whose ticket keeps that line and every report from set 1 "as today". But the ticket's own case from a
-  later set has `2147483647 sets`. So the order's size loses its commas only when the first set is
-  above 1. The line's other counts keep theirs.
 - The old recovery remembers only every second delivered set. With `--first-set`, does that go by the
   sets' own numbers, or by how many this run has delivered? It only matters for an even first set.
   Since a run "begins as any does", it goes by this run's count: from set 4, it remembers 5, 7 and so
@@ -37,6 +33,8 @@ recovery, whose stack is always right. Where the old one breaks the first three,
   random jams, stops, sweep and waste. Only the sets' numbers differ, on the paper and in the report.
 - The sets before `--first-set` count as delivered in good condition, so a copy of one is a repeat.
   They aren't among this run's good sets.
+- The counts in a report's first line have commas, as in `1,000 sets`. A set's own number never does,
+  and nor do the figures in the tables.
 - A cover is one sheet with two pages, and a divider is one sheet with one. Body pages are printed
   on both sides, and each part starts a new sheet. Page numbers count covers and dividers.
 - Each set starts on a fresh bank of tabs. The spare tabs are purged, after the last set too, and

@@ -41,9 +41,7 @@ fn tally_row(label: Str, tally: Tally) -> List<Text> {
 fn counted(count: Int, noun: Str) -> Text { count.with_noun(noun, "{noun}s") }
 
 fn job_line(job: Job) -> Text {
-  // Beside a first set, the order's size has no commas either. See NOTES.md's open questions.
-  sets = if job.first_set > 1 { "{job.sets} sets" } else { counted(job.sets, "set") }
-  var line = "{sets} of {counted(job.pages, "page")}"
+  var line = "{counted(job.sets, "set")} of {counted(job.pages, "page")}"
   line += " on {counted(job.leaves.size, "sheet")}"
   if job.dividers > 0 {
     line += ", with {counted(job.dividers, "divider")} on {job.cuts}-cut tabs"
