@@ -1,10 +1,7 @@
 # Notes
 
 ## Open questions
-- The old recovery remembers only every second delivered set. With `--first-set`, does that go by the
-  sets' own numbers, or by how many this run has delivered? It only matters for an even first set.
-  Since a run "begins as any does", it goes by this run's count: from set 4, it remembers 5, 7 and so
-  on, and never goes back before 4.
+None.
 
 ## Rules that must always hold
 These hold under any mix of jams, double feeds and reloads. The first four are about the new
@@ -31,6 +28,8 @@ recovery, whose stack is always right. Where the old one breaks the first three,
   printed of later sets is thrown away too.
 - A run from `--first-set` goes just as a whole order of that many sets does, with the same ticks,
   random jams, stops, sweep and waste. Only the sets' numbers differ, on the paper and in the report.
+- The old recovery remembers every second delivered set, counting from the start of this run. From
+  set 4, it remembers 5, 7 and so on, and never goes back before 4.
 - The sets before `--first-set` count as delivered in good condition, so a copy of one is a repeat.
   They aren't among this run's good sets.
 - The counts in a report's first line have commas, as in `1,000 sets`. A set's own number never does,

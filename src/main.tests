@@ -1095,3 +1095,36 @@ test "a sweep from a later set gives the order's size its commas too" with scena
     expect text.starts_with("1,000 sets of 1 page on 1 sheet, starting at set 1000\n")
   })
 }
+
+test "the old recovery remembers every second set, counting from the start of this run"
+    with scenarios {
+  stdout = """
+    5 sets of 20 pages on 10 sheets, starting at set 4
+
+    Old recovery (C)
+      jam collator@21: 6 sheets in flight, 2 half printed
+        discard a partial set of 4, purge 6, resume at set 4 page 1
+        GOES BACK over set 4, already delivered
+      set 4: good
+      set 4: REPEAT, already delivered
+      set 5: good
+
+    New recovery
+      jam collator@21: 6 sheets in flight, 2 half printed
+        discard a partial set of 4, purge 6, resume at set 5 page 1
+      sets 4-5: good
+
+                                    old    new
+    stack                         WRONG  right
+      good sets                     2/2    2/2
+      faulty                          0      0
+      repeated                        1      0
+    wasted sheets                    20     10
+      plain                          10     10
+      covers                          0      0
+      tabs                            0      0
+      in faulty or repeated sets     10      0
+
+    """
+  expect_report("compare 20 --sets 5 --first-set 4 --jam collator@21", stdout)
+}
