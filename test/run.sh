@@ -47,3 +47,13 @@ expect_line '  sets 2147463648-2147483647: good'
 expect_line '  good sets +[0-9]+/20000 +20000/20000'
 "$PROGRAM" sweep cover tab 6 tab 3 cover --sets 2147483647 --first-set 2147483645 --trays > out
 expect_line 'all +370 +91 +0 +3952 +1893'
+
+# So many jams are all spent on the first set.
+"$PROGRAM" compare 100 --sets 100 --random 2000 > out
+test "$(grep -cx '  UNTRIED: no restart came after a delivery' out)" = 2
+
+# A long order of thin booklets, in which the old recovery loses sets and goes back over others.
+"$PROGRAM" compare 2 --sets 50000 --random 10000 > out
+expect_line '    GOES BACK over set 4[0-9]{4}, already delivered'
+expect_line '  set 4[0-9]{4}: MISSING'
+expect_line '  sets 1-50000: good'
