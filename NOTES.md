@@ -68,5 +68,5 @@ recovery, whose stack is always right. Where the old one breaks the first three,
   ends the command with 141.
 - Sets, cuts and a booklet's pages each go up to 2,147,483,647, the most that the C controller's int
   holds. A job that's too large for memory ends the program with an error, unless the system kills it
-  first. It takes about 55 bytes for each of a booklet's pages, and 150 for each set of the run. The
-  sets before `--first-set` take no memory or time.
+  first. With the C code's own process, it takes about 210 bytes for each of a booklet's pages, and
+  120 for each set of the run. The sets before `--first-set` take no memory or time.
