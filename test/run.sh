@@ -54,6 +54,6 @@ test "$(grep -cx '  UNTRIED: no restart came after a delivery' out)" = 2
 
 # A long order of thin booklets, in which the old recovery loses sets and goes back over others.
 "$PROGRAM" compare 2 --sets 50000 --random 10000 > out
-expect_line '    GOES BACK over set 4[0-9]{4}, already delivered'
-expect_line '  set 4[0-9]{4}: MISSING'
+expect_line '    GOES BACK over set 13621, already delivered'
+expect_line '  set 13524: MISSING'
 expect_line '  sets 1-50000: good'
