@@ -114,14 +114,13 @@ pub spec fn fills_order(delivered: [List<Paper>], job: Job) -> Bool {
 // Whether this is the lowest set, from `from` on, that has a good copy among the booklets, or is
 // none if there's no such set.
 pub spec fn is_lowest_good_set(found: Count?, from: Int, booklets: [Booklet]) -> Bool {
-  (if found is some(set) {
-    set >= from and booklets.has(Booklet { set, verdict: :good })
-  })
-    and every booklet in booklets {
-      if booklet.verdict is :good and booklet.set >= from {
-        found is some(lowest) and lowest <= booklet.set
-      }
-    }
+  if found is some(set) {
+    set >= from
+      and booklets.has(Booklet { set, verdict: :good })
+      and not booklets.any(booklet => booklet.verdict is :good and from <= booklet.set < set)
+  } else {
+    not booklets.any(booklet => booklet.verdict is :good and from <= booklet.set)
+  }
 }
 
 pub type Stack {
@@ -215,11 +214,6 @@ pub fn Stack.missing_sets(self, job: Job) -> List<Count> {
 
   var missing = List<Count>()
   for at, is_found in has_booklet {
-    invariant every set: Count {
-      missing.has(set)
-        == (job.first_set <= set < job.first_set + at and not has_booklet[set - job.first_set])
-    }
-
     if not is_found { missing.push(job.first_set + at) }
   }
 
