@@ -61,6 +61,9 @@ pub fn run(job: Job, incidents: [Incident], method: Recovery) -> Trial {
       and so_far.is_judged_by(job)
   }
 
+  // No stop is lost or altered, so nor is its mark.
+  claim result.stops == recover.calls.filter_map(call => call.result)
+
   claim never uses Controller.restart except [recover]
 
   var machine = printer.load(job), schedule = Schedule(incidents)
