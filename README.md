@@ -95,9 +95,14 @@ Each of their stops takes as much time as a jam.
       sets 1-2: good
     ...
 
+The two runs of `compare` drift apart after their first stop, so a later incident may hit different
+sheets in each, or miss one run altogether. The new recovery can then be the one that wastes more. In
+`compare cover tab 6 tab 3 cover --random 2 --seed 61`, the old recovery wastes 34 sheets and the new
+one 38. Only `sweep` always compares waste fairly.
+
 `sweep` tries every single jam that the job can have, one to a run. It counts the wrong stacks, and
 the sheets wasted beyond a clean run's. Its time grows with the square of the job's sheets, which
-include its spare tabs.
+include its spare tabs, so it's meant for a few sets.
 
     $ tmp/unjam sweep cover tab 6 tab 3 cover
     3 sets of 15 pages on 9 sheets, with 2 dividers on 5-cut tabs
