@@ -128,7 +128,8 @@ spec fn is_exit_code_for(outcome: Outcome, code: Int) -> Bool {
   code == if io.with_stdout failed _ { 3 } else if outcome.is_new_right { 0 } else { 1 }
 }
 
-fn main() -> u8 {
+// This is public so that any module's tests can run the command, through tool.tests.
+pub fn main() -> u8 {
   claim every compare returned outcome { is_exit_code_for(outcome, result) }
   claim every try_every_incident returned outcome { is_exit_code_for(outcome, result) }
 

@@ -1,13 +1,11 @@
 // These tests run the real main, and the real C code, on a simulated machine.
-import server/scenarios { CommandResult, run_command, start_command }
+import server/scenarios { run_command, start_command }
 import ./printer { Cause, Controller, Event, Incident, Printer, Tracking }
 import ./samples { EarlyTick, Few, jam_at, layouts, reload_at }
-
-fn with_tool(scene: fn()) { scenarios.run(main, autostart: false, scene) }
-
-const small_job = "cover tab 3 --sets 2 --cuts 3"
+import ./tool { expect_line, expect_report, small_job_arguments, with_tool }
 
 test "a comparison shows each decision, both stacks and the waste" with scenarios {
+  command = "compare {small_job_arguments} --jam aligner@5"
   stdout = """
     2 sets of 6 pages on 4 sheets, with 1 divider on 3-cut tabs
 
@@ -33,9 +31,7 @@ test "a comparison shows each decision, both stacks and the waste" with scenario
       in faulty or repeated sets      0      0
 
     """
-  with_tool(() => {
-    expect run_command("compare {small_job} --jam aligner@5") == CommandResult { stdout }
-  })
+  expect_report(command, stdout)
 }
 
 test "what the old recovery gets wrong is reported, and doesn't fail the command" with scenarios {
@@ -47,15 +43,12 @@ test "what the old recovery gets wrong is reported, and doesn't fail the command
     ("stapler@17", "  set 1: REPEAT, already delivered"),
     ("stapler@17", "stack                         WRONG  right"),
   )
-  with_tool(() => {
-    outcome = run_command("compare {small_job} --jam {jam}")
-    expect outcome.exit_code == 0 and outcome.stdout.lines().has(line)
-  })
+  expect_line("compare {small_job_arguments} --jam {jam}", line)
 }
 
 test "a discarded set, and a jam that came too late, are shown for both" with scenarios {
   with_tool(() => {
-    text = run_command("compare {small_job} --jam collator@9 --jam exit@500").stdout
+    text = run_command("compare {small_job_arguments} --jam collator@9 --jam exit@500").stdout
     expect text.count(
       "    discard a partial set of 2, purge 5, skip 2 tabs, resume at set 1 page 1\n"
     ) == 2
@@ -65,7 +58,7 @@ test "a discarded set, and a jam that came too late, are shown for both" with sc
 
 test "random jams add to the chosen ones, and a seed repeats them" with scenarios {
   with_tool(() => {
-    command = "compare {small_job} --jam exit@0 --random 4 --seed"
+    command = "compare {small_job_arguments} --jam exit@0 --random 4 --seed"
     outcome = run_command("{command} 7")
     expect outcome.exit_code == 0 and outcome.stdout.count("@") == 2 * 5
     expect run_command("{command} 7") == outcome
@@ -76,6 +69,7 @@ test "random jams add to the chosen ones, and a seed repeats them" with scenario
 // If the first of two sheets jams, the second is lost too, unless it hasn't been fed. If the second
 // jams, only the old recovery flushes the first.
 test "a sweep adds up every single jam" with scenarios {
+  command = "sweep 4 --sets 1"
   stdout = """
     1 set of 4 pages on 2 sheets
 
@@ -92,13 +86,12 @@ test "a sweep adds up every single jam" with scenarios {
     all         18          2          0         35         28
 
     """
-  with_tool(() => {
-    expect run_command("sweep 4 --sets 1") == CommandResult { stdout }
-  })
+  expect_report(command, stdout)
 }
 
 // This is README.md's example, which has spare tabs, and the default sets and cuts.
 test "a sweep leaves out the waste that a clean run has too" with scenarios {
+  command = "sweep cover tab 6 tab 3 cover"
   stdout = """
     3 sets of 15 pages on 9 sheets, with 2 dividers on 5-cut tabs
 
@@ -115,9 +108,7 @@ test "a sweep leaves out the waste that a clean run has too" with scenarios {
     all        291         53          0       2978       1552
 
     """
-  with_tool(() => {
-    expect run_command("sweep cover tab 6 tab 3 cover") == CommandResult { stdout }
-  })
+  expect_report(command, stdout)
 }
 
 test "both commands take the sets and the cuts" with scenarios {
@@ -201,10 +192,7 @@ test "a comparison exits with 1 if the new recovery's stack is wrong" with scena
     (jam_at(:feeder, 2), "stack                         WRONG  WRONG"),
   )
   with Controller = MiscountsTabs { after: jam } {
-    with_tool(() => {
-      outcome = run_command("compare {small_job} --jam {jam}")
-      expect outcome.exit_code == 1 and outcome.stdout.lines().has(line)
-    })
+    expect_line("compare {small_job_arguments} --jam {jam}", line, exit_code: 1)
   }
 }
 
@@ -214,7 +202,7 @@ test "a sweep exits with 1 if just one of the new recovery's stacks is wrong" wi
   tick = if cause is :reload { 7 } else { 8 }  // A divider has to be left to feed.
   with Controller = MiscountsTabs { after: Incident { cause, tick } } {
     with_tool(() => {
-      outcome = run_command("sweep {small_job}{option}")
+      outcome = run_command("sweep {small_job_arguments}{option}")
       expect outcome.exit_code == 1
 
       rows = outcome.stdout.lines()[3..].map(line => line.words().list())
@@ -226,11 +214,8 @@ test "a sweep exits with 1 if just one of the new recovery's stacks is wrong" wi
 
 const tabbed_job = "cover tab 6 tab 3 cover --sets 2"
 
-fn expect_report(command: Str, stdout: Str) {
-  with_tool(() => { expect run_command(command) == CommandResult { stdout } })
-}
-
 test "only the new recovery notices a reload" with scenarios {
+  command = "compare {tabbed_job} --reload 3"
   stdout = """
     2 sets of 15 pages on 9 sheets, with 2 dividers on 5-cut tabs
 
@@ -256,7 +241,7 @@ test "only the new recovery notices a reload" with scenarios {
       in faulty or repeated sets     18      0
 
     """
-  expect_report("compare {tabbed_job} --reload 3", stdout)
+  expect_report(command, stdout)
 }
 
 test "the tray's options accept just the ticks that a jam does" with scenarios {
@@ -276,6 +261,7 @@ test "the tray's options accept just the ticks that a jam does" with scenarios {
 
 test "the sensor finds a double feed, and only the new recovery counts its second tab"
     with scenarios {
+  command = "compare {tabbed_job} --double 2"
   stdout = """
     2 sets of 15 pages on 9 sheets, with 2 dividers on 5-cut tabs
 
@@ -301,10 +287,11 @@ test "the sensor finds a double feed, and only the new recovery counts its secon
       in faulty or repeated sets     18      0
 
     """
-  expect_report("compare {tabbed_job} --double 2", stdout)
+  expect_report(command, stdout)
 }
 
 test "the sensor stops the printer for a pair of spare tabs too" with scenarios {
+  command = "compare {tabbed_job} --double 11"
   stdout = """
     2 sets of 15 pages on 9 sheets, with 2 dividers on 5-cut tabs
 
@@ -331,10 +318,11 @@ test "the sensor stops the printer for a pair of spare tabs too" with scenarios 
       in faulty or repeated sets      9      0
 
     """
-  expect_report("compare {tabbed_job} --double 11", stdout)
+  expect_report(command, stdout)
 }
 
 test "a plan that's made before a pair is found doesn't allow for it" with scenarios {
+  command = "compare {tabbed_job} --double 2 --jam feeder@4"
   stdout = """
     2 sets of 15 pages on 9 sheets, with 2 dividers on 5-cut tabs
 
@@ -364,10 +352,11 @@ test "a plan that's made before a pair is found doesn't allow for it" with scena
       in faulty or repeated sets     18      0
 
     """
-  expect_report("compare {tabbed_job} --double 2 --jam feeder@4", stdout)
+  expect_report(command, stdout)
 }
 
 test "a jam that destroys a pair finds both sheets, and there is no second stop" with scenarios {
+  command = "compare {tabbed_job} --double 2 --jam front@4"
   stdout = """
     2 sets of 15 pages on 9 sheets, with 2 dividers on 5-cut tabs
 
@@ -393,10 +382,11 @@ test "a jam that destroys a pair finds both sheets, and there is no second stop"
       in faulty or repeated sets     18      0
 
     """
-  expect_report("compare {tabbed_job} --double 2 --jam front@4", stdout)
+  expect_report(command, stdout)
 }
 
 test "finding a pair doesn't move on the tabs of a later load" with scenarios {
+  command = "compare {tabbed_job} --double 2 --reload 3"
   stdout = """
     2 sets of 15 pages on 9 sheets, with 2 dividers on 5-cut tabs
 
@@ -425,10 +415,11 @@ test "finding a pair doesn't move on the tabs of a later load" with scenarios {
       in faulty or repeated sets     18      0
 
     """
-  expect_report("compare {tabbed_job} --double 2 --reload 3", stdout)
+  expect_report(command, stdout)
 }
 
 test "within a tick, the sensor comes first, then jams, then reloads" with scenarios {
+  command = "compare {tabbed_job} --reload 7 --jam bridge@7 --double 2 --reload 99 --jam exit@99 --double 99"
   stdout = """
     2 sets of 15 pages on 9 sheets, with 2 dividers on 5-cut tabs
 
@@ -468,13 +459,11 @@ test "within a tick, the sensor comes first, then jams, then reloads" with scena
       in faulty or repeated sets     17      0
 
     """
-  expect_report(
-    "compare {tabbed_job} --reload 7 --jam bridge@7 --double 2 --reload 99 --jam exit@99 --double 99",
-    stdout,
-  )
+  expect_report(command, stdout)
 }
 
 test "a sweep of the trays has two more rows, which count in the total" with scenarios {
+  command = "sweep cover tab 6 tab 3 cover --trays"
   stdout = """
     3 sets of 15 pages on 9 sheets, with 2 dividers on 5-cut tabs
 
@@ -493,11 +482,12 @@ test "a sweep of the trays has two more rows, which count in the total" with sce
     all        370         91          0       3952       1893
 
     """
-  expect_report("sweep cover tab 6 tab 3 cover --trays", stdout)
+  expect_report(command, stdout)
 }
 
 test "an order is carried on from a given set, and only that run's sets and waste count"
     with scenarios {
+  command = "compare cover tab 6 tab 3 cover --sets 60 --first-set 41"
   stdout = """
     60 sets of 15 pages on 9 sheets, with 2 dividers on 5-cut tabs, starting at set 41
 
@@ -519,10 +509,11 @@ test "an order is carried on from a given set, and only that run's sets and wast
       in faulty or repeated sets      0      0
 
     """
-  expect_report("compare cover tab 6 tab 3 cover --sets 60 --first-set 41", stdout)
+  expect_report(command, stdout)
 }
 
 test "a run can start at the order's last set" with scenarios {
+  command = "compare cover 4 --first-set 3"
   stdout = """
     3 sets of 6 pages on 3 sheets, starting at set 3
 
@@ -544,10 +535,11 @@ test "a run can start at the order's last set" with scenarios {
       in faulty or repeated sets      0      0
 
     """
-  expect_report("compare cover 4 --first-set 3", stdout)
+  expect_report(command, stdout)
 }
 
 test "ticks count from the start of the run, and not of the order" with scenarios {
+  command = "compare tab 2 --sets 10 --cuts 3 --first-set 9 --jam feeder@9 --double 9 --reload 40"
   stdout = """
     10 sets of 3 pages on 2 sheets, with 1 divider on 3-cut tabs, starting at set 9
 
@@ -575,13 +567,11 @@ test "ticks count from the start of the run, and not of the order" with scenario
       in faulty or repeated sets      0      0
 
     """
-  expect_report(
-    "compare tab 2 --sets 10 --cuts 3 --first-set 9 --jam feeder@9 --double 9 --reload 40",
-    stdout,
-  )
+  expect_report(command, stdout)
 }
 
 test "a run can end the largest order" with scenarios {
+  command = "compare tab 3 --sets 2147483647 --cuts 2 --first-set 2147483646"
   stdout = """
     2,147,483,647 sets of 4 pages on 3 sheets, with 1 divider on 2-cut tabs, starting at set 2147483646
 
@@ -603,10 +593,11 @@ test "a run can end the largest order" with scenarios {
       in faulty or repeated sets      0      0
 
     """
-  expect_report("compare tab 3 --sets 2147483647 --cuts 2 --first-set 2147483646", stdout)
+  expect_report(command, stdout)
 }
 
 test "a comparison from set 1 doesn't say where it starts" with scenarios {
+  command = "compare cover tab 6 tab 3 cover --sets 4 --first-set 1 --jam aligner@7"
   stdout = """
     4 sets of 15 pages on 9 sheets, with 2 dividers on 5-cut tabs
 
@@ -632,10 +623,11 @@ test "a comparison from set 1 doesn't say where it starts" with scenarios {
       in faulty or repeated sets      0      0
 
     """
-  expect_report("compare cover tab 6 tab 3 cover --sets 4 --first-set 1 --jam aligner@7", stdout)
+  expect_report(command, stdout)
 }
 
 test "a sweep from set 1 doesn't say where it starts" with scenarios {
+  command = "sweep cover tab 2 --sets 2 --cuts 2 --first-set 1"
   stdout = """
     2 sets of 5 pages on 3 sheets, with 1 divider on 2-cut tabs
 
@@ -652,7 +644,7 @@ test "a sweep from set 1 doesn't say where it starts" with scenarios {
     all         67         14          0        366        202
 
     """
-  expect_report("sweep cover tab 2 --sets 2 --cuts 2 --first-set 1", stdout)
+  expect_report(command, stdout)
 }
 
 test "plans and faults give each set its own number" with scenarios {
@@ -664,10 +656,7 @@ test "plans and faults give each set its own number" with scenarios {
     ("--jam stapler@17", "  set 40: REPEAT, already delivered"),
     ("--reload 19", "    nothing left to print"),
   )
-  with_tool(() => {
-    outcome = run_command("compare cover tab 3 --cuts 3 --sets 41 --first-set 40 {option}")
-    expect outcome.exit_code == 0 and outcome.stdout.lines().has(line)
-  })
+  expect_line("compare cover tab 3 --cuts 3 --sets 41 --first-set 40 {option}", line)
 }
 
 test "a sweep from a later set says so, and only tries that run" with scenarios {
@@ -677,7 +666,7 @@ test "a sweep from a later set says so, and only tries that run" with scenarios 
     expect outcome.exit_code == 0
     expect lines[0]
       == "41 sets of 6 pages on 4 sheets, with 1 divider on 3-cut tabs, starting at set 40"
-    expect lines[1..] == run_command("sweep {small_job}").stdout.lines()[1..]
+    expect lines[1..] == run_command("sweep {small_job_arguments}").stdout.lines()[1..]
   })
 }
 
@@ -697,20 +686,9 @@ test "each command's help lists --first-set" with scenarios {
   })
 }
 
-test "a repeat that's ruined is called faulty too, and is wasted once" with scenarios {
-  with_tool(() => {
-    lines = run_command("compare 20 --jam collator@21 --jam bridge@37").stdout.lines()
-    expect lines.has(
-      "  set 1: REPEAT, already delivered, and FAULTY, page 1 of set 2 is where page 19 should be"
-    )
-    expect lines.has("  faulty                          1      0")
-    expect lines.has("  repeated                        1      0")
-    expect lines.has("  in faulty or repeated sets     19      0")
-  })
-}
-
 test "a plan that goes back over a delivered set is marked, even if the copy never arrives"
     with scenarios {
+  command = "compare 2 --jam stapler@9 --jam bridge@16"
   stdout = """
     3 sets of 2 pages on 1 sheet
 
@@ -741,10 +719,11 @@ test "a plan that goes back over a delivered set is marked, even if the copy nev
       in faulty or repeated sets      0      0
 
     """
-  expect_report("compare 2 --jam stapler@9 --jam bridge@16", stdout)
+  expect_report(command, stdout)
 }
 
 test "a plan that resumes before a delivered set is marked with that set" with scenarios {
+  command = "compare 2 --sets 4 --jam bridge@7 --jam bridge@14 --jam stapler@25"
   stdout = """
     4 sets of 2 pages on 1 sheet
 
@@ -782,11 +761,12 @@ test "a plan that resumes before a delivered set is marked with that set" with s
       in faulty or repeated sets      1      0
 
     """
-  expect_report("compare 2 --sets 4 --jam bridge@7 --jam bridge@14 --jam stapler@25", stdout)
+  expect_report(command, stdout)
 }
 
 test "random jams that all come before the first delivery leave both recoveries untried"
     with scenarios {
+  command = "compare cover tab 6 tab 3 cover --random 20"
   stdout = """
     3 sets of 15 pages on 9 sheets, with 2 dividers on 5-cut tabs
 
@@ -890,10 +870,11 @@ test "random jams that all come before the first delivery leave both recoveries 
       in faulty or repeated sets      0      0
 
     """
-  expect_report("compare cover tab 6 tab 3 cover --random 20", stdout)
+  expect_report(command, stdout)
 }
 
 test "each recovery is called untried by its own run" with scenarios {
+  command = "compare cover tab 6 tab 3 cover --random 2 --seed 60"
   stdout = """
     3 sets of 15 pages on 9 sheets, with 2 dividers on 5-cut tabs
 
@@ -924,10 +905,11 @@ test "each recovery is called untried by its own run" with scenarios {
       in faulty or repeated sets      0      0
 
     """
-  expect_report("compare cover tab 6 tab 3 cover --random 2 --seed 60", stdout)
+  expect_report(command, stdout)
 }
 
 test "a run of one set is never called untried" with scenarios {
+  command = "compare 20 --sets 5 --first-set 5 --random 2"
   stdout = """
     5 sets of 20 pages on 10 sheets, starting at set 5
 
@@ -957,7 +939,7 @@ test "a run of one set is never called untried" with scenarios {
       in faulty or repeated sets      0      0
 
     """
-  expect_report("compare 20 --sets 5 --first-set 5 --random 2", stdout)
+  expect_report(command, stdout)
 }
 
 type UpToThree = Int where 0 <= it <= 3
@@ -1009,7 +991,9 @@ test "a lost set is named after the stack" with scenarios {
   })
 }
 
-test "a set that's stapled to a repeat of the one before is lost" with scenarios {
+test "a set that's stapled to a repeat is lost, and the repeat is faulty too, but wasted once"
+    with scenarios {
+  command = "compare 20 --jam collator@21 --jam bridge@37"
   stdout = """
     3 sets of 20 pages on 10 sheets
 
@@ -1043,11 +1027,12 @@ test "a set that's stapled to a repeat of the one before is lost" with scenarios
       in faulty or repeated sets     19      0
 
     """
-  expect_report("compare 20 --jam collator@21 --jam bridge@37", stdout)
+  expect_report(command, stdout)
 }
 
 test "the order's size has its commas beside a first set, and the sets' own numbers have none"
     with scenarios {
+  command = "compare 2 --sets 1000 --first-set 997 --jam bridge@7 --jam bridge@15 --jam bridge@22"
   stdout = """
     1,000 sets of 2 pages on 1 sheet, starting at set 997
 
@@ -1083,10 +1068,7 @@ test "the order's size has its commas beside a first set, and the sets' own numb
       in faulty or repeated sets      0      0
 
     """
-  expect_report(
-    "compare 2 --sets 1000 --first-set 997 --jam bridge@7 --jam bridge@15 --jam bridge@22",
-    stdout,
-  )
+  expect_report(command, stdout)
 }
 
 test "a sweep from a later set gives the order's size its commas too" with scenarios {
@@ -1098,6 +1080,7 @@ test "a sweep from a later set gives the order's size its commas too" with scena
 
 test "the old recovery remembers every second set, counting from the start of this run"
     with scenarios {
+  command = "compare 20 --sets 5 --first-set 4 --jam collator@21"
   stdout = """
     5 sets of 20 pages on 10 sheets, starting at set 4
 
@@ -1126,5 +1109,5 @@ test "the old recovery remembers every second set, counting from the start of th
       in faulty or repeated sets     10      0
 
     """
-  expect_report("compare 20 --sets 5 --first-set 4 --jam collator@21", stdout)
+  expect_report(command, stdout)
 }
