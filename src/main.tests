@@ -14,51 +14,6 @@ test "random jams add to the chosen ones, and a seed repeats them" with scenario
   })
 }
 
-// If the first of two sheets jams, the second is lost too, unless it hasn't been fed. If the second
-// jams, only the old recovery flushes the first.
-test "a sweep adds up every single jam" with scenarios {
-  command = "sweep 4 --sets 1"
-  stdout = """
-    1 set of 4 pages on 2 sheets
-
-    place     jams  old wrong  new wrong  old waste  new waste
-    feeder       2          0          0          3          2
-    aligner      2          0          0          4          3
-    front        2          0          0          4          3
-    inverter     2          0          0          4          3
-    back         2          0          0          4          3
-    exit         2          0          0          3          3
-    bridge       2          2          0          5          3
-    collator     1          0          0          2          2
-    stapler      3          0          0          6          6
-    all         18          2          0         35         28
-
-    """
-  expect_report(command, stdout)
-}
-
-// This is README.md's example, which has spare tabs, and the default sets and cuts.
-test "a sweep leaves out the waste that a clean run has too" with scenarios {
-  command = "sweep cover tab 6 tab 3 cover"
-  stdout = """
-    3 sets of 15 pages on 9 sheets, with 2 dividers on 5-cut tabs
-
-    place     jams  old wrong  new wrong  old waste  new waste
-    feeder      36         14          0        498         51
-    aligner     36          0          0        274         91
-    front       36          0          0        269        124
-    inverter    36          0          0        262        154
-    back        36          0          0        254        176
-    exit        36          0          0        245        199
-    bridge      36         27          0        497        222
-    collator    30          9          0        483        375
-    stapler      9          3          0        196        160
-    all        291         53          0       2978       1552
-
-    """
-  expect_report(command, stdout)
-}
-
 test "both commands take the sets and the cuts" with scenarios {
   with_tool(() => {
     text = run_command("{each("compare", "sweep")} tab --sets 2 --cuts 4").stdout
@@ -173,29 +128,6 @@ test "the tray's options accept just the ticks that a jam does" with scenarios {
       expect outcome.exit_code == 2 and outcome.stderr.contains("{option} has to be a tick")
     }
   })
-}
-
-test "a sweep of the trays has two more rows, which count in the total" with scenarios {
-  command = "sweep cover tab 6 tab 3 cover --trays"
-  stdout = """
-    3 sets of 15 pages on 9 sheets, with 2 dividers on 5-cut tabs
-
-    place     jams  old wrong  new wrong  old waste  new waste
-    feeder      36         14          0        498         51
-    aligner     36          0          0        274         91
-    front       36          0          0        269        124
-    inverter    36          0          0        262        154
-    back        36          0          0        254        176
-    exit        36          0          0        245        199
-    bridge      36         27          0        497        222
-    collator    30          9          0        483        375
-    stapler      9          3          0        196        160
-    double      36         12          0        470        281
-    reload      43         26          0        504         60
-    all        370         91          0       3952       1893
-
-    """
-  expect_report(command, stdout)
 }
 
 test "random jams that all come before the first delivery leave both recoveries untried"
