@@ -179,6 +179,29 @@ test "a sweep from a later set says so, and only tries that run" with scenarios 
   })
 }
 
+test "a sweep of the trays from a later set only tries that run too" with scenarios {
+  command = "sweep cover 3 --sets 6 --first-set 4 --trays"
+  stdout = """
+    6 sets of 5 pages on 3 sheets, starting at set 4
+
+    place     jams  old wrong  new wrong  old waste  new waste
+    feeder       9          0          0         39          9
+    aligner      9          0          0         43         17
+    front        9          0          0         45         24
+    inverter     9          0          0         45         30
+    back         9          0          0         43         35
+    exit         9          0          0         39         39
+    bridge       9          9          0         66         42
+    collator     6          0          0         35         35
+    stapler      9          3          0         63         54
+    double       9          0          0         48         48
+    reload      19          0          0          0          0
+    all        106         12          0        466        333
+
+    """
+  expect_report(command, stdout)
+}
+
 // The sets' numbers in the report
 
 test "plans and faults give each set its own number" with scenarios {

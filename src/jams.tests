@@ -59,11 +59,74 @@ test "what the old recovery gets wrong is reported, and doesn't fail the command
   expect_line("compare {small_job_arguments} --jam {jam}", line)
 }
 
+test "a miscounted tab spoils every set, when a set's dividers run into a second bank"
+    with scenarios {
+  command = "compare tab 2 tab 2 tab 2 --sets 2 --cuts 2 --jam feeder@5"
+  stdout = """
+    2 sets of 9 pages on 6 sheets, with 3 dividers on 2-cut tabs
+
+    Old recovery (C)
+      jam feeder@5: 4 sheets in flight, 1 half printed
+        purge 4, resume at set 1 page 1
+      sets 1-2: FAULTY, page 1 is on tab 2, not tab 1
+
+    New recovery
+      jam feeder@5: 4 sheets in flight, 1 half printed
+        keep 4, skip 1 tab, resume at set 1 page 7
+      sets 1-2: good
+
+                                    old    new
+    stack                         WRONG  right
+      good sets                     0/2    2/2
+      faulty                          2      0
+      repeated                        0      0
+    wasted sheets                    19      4
+      plain                           2      0
+      covers                          0      0
+      tabs                            5      4
+      in faulty or repeated sets     12      0
+
+    """
+  expect_report(command, stdout)
+}
+
 test "a lost set is named after the stack" with scenarios {
   with_tool(() => {
     expect run_command("compare 2 --jam bridge@8").stdout
       .contains("\n  set 1: good\n  set 3: good\n  set 2: MISSING\n\nNew recovery\n")
   })
+}
+
+test "a last set that never gets its last sheet is missing, and its sheets are waste"
+    with scenarios {
+  command = "compare cover tab 3 --sets 2 --cuts 3 --jam bridge@16"
+  stdout = """
+    2 sets of 6 pages on 4 sheets, with 1 divider on 3-cut tabs
+
+    Old recovery (C)
+      jam bridge@16: 0 sheets in flight, 0 half printed
+        nothing left to print
+      set 1: good
+      set 2: MISSING
+
+    New recovery
+      jam bridge@16: 0 sheets in flight, 0 half printed
+        resume at set 2 page 6
+      sets 1-2: good
+
+                                    old    new
+    stack                         WRONG  right
+      good sets                     1/2    2/2
+      faulty                          0      0
+      repeated                        0      0
+    wasted sheets                     8      5
+      plain                           2      1
+      covers                          1      0
+      tabs                            5      4
+      in faulty or repeated sets      0      0
+
+    """
+  expect_report(command, stdout)
 }
 
 test "a set that's stapled to a repeat is lost, and the repeat is faulty too, but wasted once"

@@ -14,6 +14,46 @@ test "random jams add to the chosen ones, and a seed repeats them" with scenario
   })
 }
 
+test "random jams mix with chosen incidents, and a reload that's not noticed is no restart"
+    with scenarios {
+  command = "compare 20 --sets 2 --random 1 --seed 1 --jam aligner@2 --reload 30"
+  stdout = """
+    2 sets of 20 pages on 10 sheets
+
+    Old recovery (C)
+      jam aligner@2: 1 sheet in flight, 0 half printed
+        purge 1, resume at set 1 page 1
+      jam bridge@16: 6 sheets in flight, 2 half printed
+        purge 6, resume at set 1 page 17
+      reload@30: not noticed
+      set 1: FAULTY, page 17 is where page 15 should be
+      set 2: good
+      UNTRIED: no restart came after a delivery
+
+    New recovery
+      jam aligner@2: 1 sheet in flight, 0 half printed
+        purge 1, resume at set 1 page 1
+      jam bridge@16: 6 sheets in flight, 2 half printed
+        purge 6, resume at set 1 page 15
+      reload@30: 6 sheets in flight, 2 half printed
+        keep 6, nothing left to print
+      sets 1-2: good
+
+                                    old    new
+    stack                         WRONG  right
+      good sets                     1/2    2/2
+      faulty                          1      0
+      repeated                        0      0
+    wasted sheets                    18      9
+      plain                           9      9
+      covers                          0      0
+      tabs                            0      0
+      in faulty or repeated sets      9      0
+
+    """
+  expect_report(command, stdout)
+}
+
 test "both commands take the sets and the cuts" with scenarios {
   with_tool(() => {
     text = run_command("{each("compare", "sweep")} tab --sets 2 --cuts 4").stdout
@@ -27,12 +67,15 @@ test "a bad command line is refused" with scenarios {
     ("compare cover 0", "has to be cover, tab or a number of pages"),
     ("compare 2147483648", "has to be cover, tab or a number of pages"),
     ("compare 2147483647 tab", "more pages than the controller can number"),
+    ("sweep 2147483647 tab", "more pages than the controller can number"),
     ("compare 1 --sets 0", "--sets must be 1 to"),
     ("compare 1 --cuts 0", "--cuts must be 1 to"),
     ("compare 1 --jam front", "has to be a place and a tick"),
     ("compare 1 --jam roof@1", "has to be a place and a tick"),
     ("compare 1 --jam front@-1", "has to be a place and a tick"),
     ("compare 1 --jam front@9223372036854775808", "has to be a place and a tick"),
+    ("compare 4 --jam reload@3", "--jam has to be a place and a tick"),
+    ("compare 4 --double +3", "--double has to be a tick"),
   )
   with_tool(() => {
     outcome = run_command(arguments)

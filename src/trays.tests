@@ -6,7 +6,7 @@ import ./tool { expect_report }
 // The first divider is pulled at tick 2, and a spare tab at tick 11.
 const tabbed_job_arguments = "cover tab 6 tab 3 cover --sets 2"
 
-// One kind of incident at a time
+// What stops the printer, and what each recovery learns from it
 
 test "only the new recovery notices a reload" with scenarios {
   command = "compare {tabbed_job_arguments} --reload 3"
@@ -95,6 +95,46 @@ test "the sensor stops the printer for a pair of spare tabs too" with scenarios 
       covers                          0      0
       tabs                           12     11
       in faulty or repeated sets      9      0
+
+    """
+  expect_report(command, stdout)
+}
+
+test "a double feed's stop is shown at the sensor's tick, and a missed one at its own"
+    with scenarios {
+  command = "compare cover --sets 1 --cuts 5 --double 14 --double 1 --double 0 --reload 0"
+  stdout = """
+    1 set of 2 pages on 1 sheet
+
+    Old recovery (C)
+      reload@0: not noticed
+      double feed@6: 0 sheets in flight, 0 half printed
+        resume at set 1 page 1
+      double feed@12: 0 sheets in flight, 0 half printed
+        resume at set 1 page 1
+      double@14 met no paper
+      set 1: good
+
+    New recovery
+      reload@0: 0 sheets in flight, 0 half printed
+        resume at set 1 page 1
+      double feed@6: 0 sheets in flight, 0 half printed
+        resume at set 1 page 1
+      double feed@12: 0 sheets in flight, 0 half printed
+        resume at set 1 page 1
+      double@14 met no paper
+      set 1: good
+
+                                    old    new
+    stack                         right  right
+      good sets                     1/1    1/1
+      faulty                          0      0
+      repeated                        0      0
+    wasted sheets                     4      4
+      plain                           0      0
+      covers                          4      4
+      tabs                            0      0
+      in faulty or repeated sets      0      0
 
     """
   expect_report(command, stdout)
