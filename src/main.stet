@@ -1,75 +1,20 @@
-// unjam compare PART... [--sets N] [--first-set N] [--cuts N] [--jam PLACE@TICK]...
-//                       [--random N] [--seed N] [--double TICK]... [--reload TICK]...
-// unjam sweep PART... [--sets N] [--first-set N] [--cuts N] [--trays]
+// Runs the command that command_line.stet describes, and prints its report.
 //
 // Exits with 1 if the new recovery delivers a wrong stack, 2 for a bad command line, and 3 if
 // output was lost. What the old recovery gets wrong is only reported.
 import cli
 import io
+import ./command_line { CompareOptions, Options, SweepOptions }
 import ./inspection { fills_order }
-import ./job { Count, Job, Part }
-import ./printer { Incident, Jam, Tick }
+import ./job { Job }
+import ./printer { Incident }
 import ./report
 import ./sweep
 import ./trial
 
-// Jams a simulated printer, and compares its old C recovery with the new one.
-// A booklet's parts are listed in order. Each is `cover`, `tab` or a number of body pages.
-data Options {
-  sets: Count = 3,       // how many booklets the whole order has
-  first_set: Count = 1,  // carry on the order from this set, which is at most --sets
-  cuts: Count = 5,       // tab positions in each bank of tab stock
-  command: Command,
-} where first_set <= sets, "--first-set is above --sets"
-
-type Command =
-  | compare(parts: Parts, Incidents)  // print the job once with each recovery, and show both stacks
-  | sweep(parts: Parts, Scope)  // try every single jam, and count wrong stacks and added waste
-
-type Parts = List<Part> where it.size > 0
-
-data Incidents {
-  // jam the feeder, aligner, front, inverter, back, exit, bridge, collator or stapler
-  jams: List<Jam>,
-  doubles: List<TickOption>,  // make the next sheet that's pulled drag a second one along
-  reloads: List<TickOption>,  // reload the tab tray, and throw away its part-used bank
-  random: Size = 0,           // add this many jams at random
-  seed: Int = 1,              // the same seed gives the same random jams
-}
-
-data Scope {
-  trays: Bool,  // also try every single double feed and reload
-}
-
-Options is cli.Cli { command as "COMMAND" }
-Scope is cli.Cli { trays as "--trays" }
-
-Incidents is cli.Cli {
-  jams as "--jam PLACE@TICK", doubles as "--double TICK", reloads as "--reload TICK"
-}
-
-// This is read as a jam's tick is. An Int option would also accept a sign.
-data TickOption { tick: Tick }
-
-TickOption is Shown {
-  fn text(self) -> Text { "{@tick}" }
-}
-
-TickOption is FromText {
-  misfit = "has to be a tick, such as 12"
-
-  fn read(text: Str) -> TickOption? { TickOption { tick: try printer.read_tick(text) } }
-}
-
-spec fn Incidents.along_with(self, drawn: [Jam]) -> [Incident] {
-  (@jams + drawn).map(jam => Incident { cause: :jam(jam.place), tick: jam.tick })
-    + @doubles.map(at => Incident { cause: :double, tick: at.tick })
-    + @reloads.map(at => Incident { cause: :reload, tick: at.tick })
-}
-
 data Outcome { text: Text, is_new_right: Bool }
 
-fn compare(job: Job, options: Incidents) -> Outcome {
+fn compare(job: Job, options: CompareOptions) -> Outcome {
   claim last trial.run(_, _, method) returned outcome
     and method is :new
     and result.is_new_right == fills_order(outcome.stack.delivered, job)
@@ -97,20 +42,14 @@ fn compare(job: Job, options: Incidents) -> Outcome {
   }
 }
 
-fn try_every_incident(job: Job, scope: Scope) -> Outcome {
+fn try_every_incident(job: Job, options: SweepOptions) -> Outcome {
   claim result.is_new_right == sweep.new_recovery_never_failed(job)
 
-  results = sweep.run(job, includes_trays: scope.trays)
+  results = sweep.run(job, includes_trays: options.trays)
   Outcome {
     text: report.sweep_table(job, results),
     is_new_right: results.total.with_new.wrong_stacks == 0,
   }
-}
-
-fn Options.job(self, parts: [Part]) -> Job { Job(parts, @sets, @cuts, @first_set) }
-
-spec fn Options.asks_for(self, job: Job) -> Bool {
-  job.first_set == @first_set and job.sets == @sets and job.cuts == @cuts
 }
 
 fn run(options: Options) -> Outcome {
@@ -119,8 +58,8 @@ fn run(options: Options) -> Outcome {
   claim before try_every_incident(job, _) { options.asks_for(job) }
 
   match options.command {
-    :compare(parts, incidents) => compare(options.job(parts), incidents)
-    :sweep(parts, scope) => try_every_incident(options.job(parts), scope)
+    :compare(parts, its_options) => compare(options.job(parts), its_options)
+    :sweep(parts, its_options) => try_every_incident(options.job(parts), its_options)
   }
 }
 

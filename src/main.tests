@@ -1,6 +1,7 @@
 // These tests run the real main, and the real C code, on a simulated machine.
 import server/scenarios { run_command, start_command }
-import ./printer { Cause, Controller, Event, Incident, Printer, Tracking }
+import ./command_line { TickOption }
+import ./printer { Jam, Cause, Controller, Event, Incident, Printer, Tracking }
 import ./samples { EarlyTick, Few, jam_at, layouts, reload_at }
 import ./tool { expect_line, expect_report, small_job_arguments, with_tool }
 
@@ -52,48 +53,6 @@ test "random jams mix with chosen incidents, and a reload that's not noticed is 
 
     """
   expect_report(command, stdout)
-}
-
-test "both commands take the sets and the cuts" with scenarios {
-  with_tool(() => {
-    text = run_command("{each("compare", "sweep")} tab --sets 2 --cuts 4").stdout
-    expect text.starts_with("2 sets of 1 page on 1 sheet, with 1 divider on 4-cut tabs\n")
-  })
-}
-
-test "a bad command line is refused" with scenarios {
-  (arguments, message) = each(
-    ("compare", "too few arguments"),
-    ("compare cover 0", "has to be cover, tab or a number of pages"),
-    ("compare 2147483648", "has to be cover, tab or a number of pages"),
-    ("compare 2147483647 tab", "more pages than the controller can number"),
-    ("sweep 2147483647 tab", "more pages than the controller can number"),
-    ("compare 1 --sets 0", "--sets must be 1 to"),
-    ("compare 1 --cuts 0", "--cuts must be 1 to"),
-    ("compare 1 --jam front", "has to be a place and a tick"),
-    ("compare 1 --jam roof@1", "has to be a place and a tick"),
-    ("compare 1 --jam front@-1", "has to be a place and a tick"),
-    ("compare 1 --jam front@9223372036854775808", "has to be a place and a tick"),
-    ("compare 4 --jam reload@3", "--jam has to be a place and a tick"),
-    ("compare 4 --double +3", "--double has to be a tick"),
-  )
-  with_tool(() => {
-    outcome = run_command(arguments)
-    expect outcome.exit_code == 2 and outcome.stdout == "" and outcome.stderr.contains(message)
-  })
-}
-
-test "each way to ask for help prints that command's usage" with scenarios {
-  (arguments, usage) = each(
-    ("--help", "usage: unjam [options] COMMAND"),
-    ("compare -h", "usage: unjam compare [options] PARTS..."),
-    ("help sweep", "usage: unjam sweep [options] PARTS..."),
-  )
-  with_tool(() => {
-    outcome = run_command(arguments)
-    expect outcome.exit_code == 0 and outcome.stderr == "" and outcome.stdout.lines()[0] == usage
-    expect outcome.stdout.ends_with("\n  -h, --help\n")
-  })
 }
 
 test "a reader that goes away ends the tool with 141" with scenarios {
@@ -156,21 +115,6 @@ test "a sweep exits with 1 if just one of the new recovery's stacks is wrong" wi
       expect new_wrong == ["{cause} 1", "all 1"]
     })
   }
-}
-
-test "the tray's options accept just the ticks that a jam does" with scenarios {
-  option = each("--double", "--reload")
-  with_tool(() => {
-    for tick in ["0", "007", "9223372036854775807"] {
-      expect run_command("compare 1 --jam exit@{tick} {option} {tick}").exit_code == 0
-    }
-
-    for tick in ["", "+1", "-0", "-1", "1_0", "1.0", "exit@1", "9223372036854775808"] {
-      expect run_command("compare 1 --jam exit@{tick}").exit_code == 2
-      outcome = run_command("compare 1 {option}={tick}")
-      expect outcome.exit_code == 2 and outcome.stderr.contains("{option} has to be a tick")
-    }
-  })
 }
 
 test "random jams that all come before the first delivery leave both recoveries untried"
@@ -370,7 +314,7 @@ test "random jams on several sets either restart after a delivery, or the sectio
   reload: EarlyTick?,
 ) {
   job = Job(each(layouts), sets: first_set + more_sets, cuts: 3, first_set: first_set)
-  var options = Incidents { jams: [], doubles: [], reloads: [], random, seed }
+  var options = CompareOptions { jams: [], doubles: [], reloads: [], random, seed }
   var incidents = trial.random_jams(job, random, seed).map(drawn => drawn.incident())
   if jam is some(chosen) {
     options.jams.push(chosen)
