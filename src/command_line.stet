@@ -5,7 +5,7 @@
 // The comments on Options and on the types in it are the text of --help.
 import cli
 import ./job { Count, Job, Part }
-import ./printer { Incident, Jam, Tick }
+import ./printer { Incident, Place, Tick }
 
 // Jams a simulated printer, and compares its old C recovery with the new one.
 // A booklet's parts are listed in order. Each is `cover`, `tab` or a number of body pages.
@@ -26,7 +26,7 @@ pub type Parts = List<Part> where it.size > 0
 
 pub data CompareOptions {
   // jam the feeder, aligner, front, inverter, back, exit, bridge, collator or stapler
-  jams: List<Jam>,
+  jams: List<JamOption>,
   doubles: List<TickOption>,  // make the next sheet that's pulled drag a second one along
   reloads: List<TickOption>,  // reload the tab tray, and throw away its part-used bank
   random: Size = 0,           // add this many jams at random
@@ -44,7 +44,24 @@ pub CompareOptions is cli.Cli {
   jams as "--jam PLACE@TICK", doubles as "--double TICK", reloads as "--reload TICK"
 }
 
-// This is read as a jam's tick is. An Int option would also accept a sign.
+// A tick is just digits, where an Int option would also accept a sign.
+fn read_tick(text: Str) -> Tick? { Tick.of(try text.parse_digits(10)) }
+
+pub data JamOption { place: Place, tick: Tick }
+
+pub JamOption is Shown {
+  fn text(self) -> Text { "{@place.name}@{@tick}" }
+}
+
+pub JamOption is FromText {
+  misfit = "has to be a place and a tick, such as inverter@12"
+
+  fn read(text: Str) -> JamOption? {
+    (place, some(tick)) = text.cut('@') else return none
+    JamOption { place: try Place.from_name(place), tick: try read_tick(tick) }
+  }
+}
+
 pub data TickOption { tick: Tick }
 
 pub TickOption is Shown {
@@ -54,7 +71,7 @@ pub TickOption is Shown {
 pub TickOption is FromText {
   misfit = "has to be a tick, such as 12"
 
-  fn read(text: Str) -> TickOption? { TickOption { tick: try printer.read_tick(text) } }
+  fn read(text: Str) -> TickOption? { TickOption { tick: try read_tick(text) } }
 }
 
 pub fn Options.job(self, parts: [Part]) -> Job { Job(parts, @sets, @cuts, @first_set) }
@@ -63,8 +80,17 @@ pub spec fn Options.asks_for(self, job: Job) -> Bool {
   job.first_set == @first_set and job.sets == @sets and job.cuts == @cuts
 }
 
-pub spec fn CompareOptions.along_with(self, drawn: [Jam]) -> [Incident] {
-  (@jams + drawn).map(jam => Incident { cause: :jam(jam.place), tick: jam.tick })
+// What `--jam`, `--double` and `--reload` ask for.
+pub fn CompareOptions.chosen_incidents(self) -> List<Incident> {
+  @jams.map(jam => Incident { cause: :jam(jam.place), tick: jam.tick })
     + @doubles.map(at => Incident { cause: :double, tick: at.tick })
     + @reloads.map(at => Incident { cause: :reload, tick: at.tick })
+}
+
+// All that both recoveries have to face. This checks `chosen_incidents`, so it mustn't call it.
+pub spec fn CompareOptions.along_with(self, drawn: [Incident]) -> [Incident] {
+  @jams.map(jam => Incident { cause: :jam(jam.place), tick: jam.tick })
+    + @doubles.map(at => Incident { cause: :double, tick: at.tick })
+    + @reloads.map(at => Incident { cause: :reload, tick: at.tick })
+    + drawn
 }

@@ -7,7 +7,6 @@ import io
 import ./command_line { CompareOptions, Options, SweepOptions }
 import ./inspection { fills_order }
 import ./job { Job }
-import ./printer { Incident }
 import ./report
 import ./sweep
 import ./trial
@@ -30,10 +29,7 @@ fn compare(job: Job, options: CompareOptions) -> Outcome {
     }
   }
 
-  jams = options.jams + trial.random_jams(job, options.random, options.seed)
-  incidents = jams.map(jam => jam.incident())
-    + options.doubles.map(at => Incident { cause: :double, tick: at.tick })
-    + options.reloads.map(at => Incident { cause: :reload, tick: at.tick })
+  incidents = options.chosen_incidents() + trial.random_jams(job, options.random, options.seed)
   with_old = trial.run(job, incidents, :old)
   with_new = trial.run(job, incidents, :new)
   Outcome {

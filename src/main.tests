@@ -1,7 +1,7 @@
 // These tests run the real main, and the real C code, on a simulated machine.
 import server/scenarios { run_command, start_command }
-import ./command_line { TickOption }
-import ./printer { Jam, Cause, Controller, Event, Incident, Printer, Tracking }
+import ./command_line { JamOption, TickOption }
+import ./printer { Cause, Controller, Event, Incident, Printer, Tracking }
 import ./samples { EarlyTick, Few, jam_at, layouts, reload_at }
 import ./tool { expect_line, expect_report, small_job_arguments, with_tool }
 
@@ -310,15 +310,15 @@ test "random jams on several sets either restart after a delivery, or the sectio
   more_sets: UpToThree,
   random: UpToThree,
   seed: Int,
-  jam: Jam?,
+  jam: JamOption?,
   reload: EarlyTick?,
 ) {
   job = Job(each(layouts), sets: first_set + more_sets, cuts: 3, first_set: first_set)
   var options = CompareOptions { jams: [], doubles: [], reloads: [], random, seed }
-  var incidents = trial.random_jams(job, random, seed).map(drawn => drawn.incident())
+  var incidents = trial.random_jams(job, random, seed)
   if jam is some(chosen) {
     options.jams.push(chosen)
-    incidents.push(chosen.incident())
+    incidents.push(jam_at(chosen.place, chosen.tick))
   }
 
   if reload is some(tick) {

@@ -39,28 +39,8 @@ pub Cause is Shown {
 pub data Incident { cause: Cause, tick: Tick }
 pub type Tick = Int where it >= 0
 
-pub fn read_tick(text: Str) -> Tick? { Tick.of(try text.parse_digits(10)) }
-
 pub Incident is Shown {
   fn text(self) -> Text { "{@cause}@{@tick}" }
-}
-
-// An incident that can only be a jam.
-pub data Jam { place: Place, tick: Tick }
-
-pub fn Jam.incident(self) -> Incident { Incident { cause: :jam(@place), tick: @tick } }
-
-pub Jam is Shown {
-  fn text(self) -> Text { "{@incident()}" }
-}
-
-pub Jam is FromText {
-  misfit = "has to be a place and a tick, such as inverter@12"
-
-  fn read(text: Str) -> Jam? {
-    (place, some(tick)) = text.cut('@') else return none
-    Jam { place: try Place.from_name(place), tick: try read_tick(tick) }
-  }
 }
 
 // A sheet that's bound for a booklet. Serials count the run's sheets from 0, through all its sets.

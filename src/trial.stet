@@ -3,9 +3,7 @@
 import random
 import ./inspection { Stack, is_lowest_good_set }
 import ./job { Count, Job }
-import ./printer {
-  Cause, Controller, Event, Incident, Jam, Meters, Paper, Place, Plan, Tick, Tracked,
-}
+import ./printer { Cause, Controller, Event, Incident, Meters, Paper, Plan, Tick, Tracked }
 import ./recovery
 
 pub type Recovery = old | new
@@ -162,12 +160,12 @@ pub fn Trial.has_restart_after_delivery(self) -> Bool {
 }
 
 // Scatters jams over the time that the job takes when nothing jams.
-pub fn random_jams(job: Job, count: Size, seed: Int) -> List<Jam> {
+pub fn random_jams(job: Job, count: Size, seed: Int) -> List<Incident> {
   if count == 0 { return [] }  // This saves a run of the whole job.
   ticks = run(job, [], :new).meters.ticks
   var rng = random.new(seed)
-  List.filled_by(count, _ => Jam {
-    place: Place.all[rng.below(Place.all.size)],
+  List.filled_by(count, _ => Incident {
+    cause: printer.jam_causes[rng.below(printer.jam_causes.size)],
     tick: rng.between(1, ticks),
   })
 }

@@ -1,7 +1,7 @@
 // These tests run whole jobs through the real C paper path.
 
 import ./path_model { PathModel, count_stock }
-import ./printer { Tracking }
+import ./printer { Place, Tracking }
 import ./samples {
   EarlyTick, Few, Order, ShortOrder, double_at, jam_at, layouts, long_job, reload_at, small_job,
 }
@@ -197,7 +197,7 @@ test "jams that meet no paper are listed by their ticks" {
 
 test "random jams reach every place, and every tick of a clean run" {
   jams = random_jams(small_job(), 500, seed: 1)
-  expect Set.of(jams.map(jam => jam.place)) == Set.of(Place.all)
+  expect Set.of(jams.map(jam => jam.cause)) == Set.of(Place.all.map(place => Cause.jam(place)))
   expect Set.of(jams.map(jam => Int(jam.tick))) == Set.of(List.filled_by(20, at => at + 1))
 }
 
