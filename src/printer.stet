@@ -35,7 +35,7 @@ pub Cause is Shown {
   }
 }
 
-// It happens at its first chance, at or after this tick.
+// It's due at this tick, and happens at its first chance from then on.
 pub data Incident { cause: Cause, tick: Tick }
 pub type Tick = Int where it >= 0
 

@@ -66,10 +66,10 @@ fn story(job: Job, trial: Trial, has_random_jams: Bool) -> Text {
 }
 
 fn stop_lines(job: Job, stop: Stop) -> Text {
-  title = match stop.incident.cause {
-    :double => "double feed@{stop.incident.tick}"
-    :jam(_) => "jam {stop.incident}"
-    :reload => "{stop.incident}"
+  title = match stop.cause {
+    :double => "double feed@{stop.stopped_at}"
+    :jam(place) => "jam {place.name}@{stop.stopped_at}"
+    :reload => "reload@{stop.stopped_at}"
   }
 
   plan = stop.plan else return "  {title}: not noticed\n"

@@ -1,5 +1,5 @@
 import ./printer { Cause, Incident, Meters, Paper, Plan, SheetCounts }
-import ./samples { EarlyTick, Few, FirstSet, good_set, jam_at, layouts, small_job, stack_of }
+import ./samples { EarlyTick, Few, FirstSet, good_set, layouts, small_job, stack_of }
 import ./trial { Recovery }
 
 table Damage | shown_as: Str {
@@ -121,7 +121,8 @@ test "a plan is told by its steps that do something" {
   )
   plan = Plan { discards_partial_set, kept_in_flight, resume_at, tabs_to_skip }
   stop = Stop {
-    incident: jam_at(:feeder, 0),
+    cause: :jam(:feeder),
+    stopped_at: 0,
     sets_delivered: 0,
     collated,
     in_flight: 2,

@@ -55,7 +55,7 @@ pub fn run(job: Job, includes_trays: Bool = false) -> Sweep {
       sweep.total.add(one)
 
       // A double feed is found some ticks after its pull, and a clean run pulls at every tick.
-      incident.tick = 1 + if cause is :double { incident.tick } else { stop.incident.tick }
+      incident.tick = 1 + if cause is :double { incident.tick } else { stop.stopped_at }
     }
 
     sweep.by_cause.push((cause, tally))

@@ -56,8 +56,8 @@ test "each row adds up the jams at every tick when that place has paper" {
     var expected = Tally {}
     for tick in 0..=trial.run(job, [], :new).meters.ticks {
       jam = Incident { cause, tick }
-      if trial.run(job, [jam], :old).stops.first()?.incident != jam { continue }
-      expected.add(tally_by_trays(job, jam))
+      stop = trial.run(job, [jam], :old).stops.first() else continue
+      if stop.cause == cause and stop.stopped_at == tick { expected.add(tally_by_trays(job, jam)) }
     }
 
     expect tally == expected

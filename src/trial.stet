@@ -8,10 +8,11 @@ import ./recovery
 
 pub type Recovery = old | new
 
-// An incident that happened, what it caught and what was done about it. A double feed has the tick
-// at which the sensor found it, and has no Stop of its own if a jam found it first.
+// Why the printer stopped, what that caught and what was done about it. A double feed has no Stop
+// of its own if a jam finds it before the sensor does.
 pub data Stop {
-  incident: Incident,
+  cause: Cause,
+  stopped_at: Tick,
   sets_delivered: Size,
   collated: Size,
   in_flight: Size,
@@ -130,7 +131,8 @@ fn recover(
   if plan is some(made) { machine.restart(made) }
 
   Stop {
-    incident: Incident { cause, tick: machine.meters().ticks },
+    cause,
+    stopped_at: machine.meters().ticks,
     sets_delivered: stack.booklets.size,
     collated: tracking.partial_set.size,
     in_flight: tracking.in_flight.size,

@@ -15,9 +15,9 @@ fn expect_rules_kept(job: Job, incidents: [Incident]) {
   }
 
   // Each incident is reported once, except for a double feed that a jam found.
-  reported = trial.stops.map(stop => stop.incident) + trial.missed
-  expect reported.count(one => one.cause != :double) == incidents.count(one => one.cause != :double)
-  jams = trial.stops.count(stop => stop.incident.cause is :jam(_))
+  reported = trial.stops.map(stop => stop.cause) + trial.missed.map(one => one.cause)
+  expect reported.count(cause => cause != :double) == incidents.count(one => one.cause != :double)
+  jams = trial.stops.count(stop => stop.cause is :jam(_))
   expect 0 <= incidents.size - reported.size <= jams
 
   expect trial.meters.pulled.tabs % job.cuts == 0  // The next job starts on a fresh bank.
@@ -92,7 +92,7 @@ fn expect_model_agrees(job: Job, incidents: [Incident], method: Recovery) {
         if cause is not :double { use_up(edit waiting, cause) }
         stop = stops.remove(0)
         found = model.tracking()
-        expect stop.incident == Incident { cause, tick: model.meters().ticks }
+        expect stop.cause == cause and stop.stopped_at == model.meters().ticks
         expect stop.sets_delivered == found.sets_delivered
         expect stop.collated == found.partial_set.size and stop.in_flight == found.in_flight.size
 
@@ -181,12 +181,15 @@ test "after one jam, the new recovery wastes no more than the old one does to ma
   }
 }
 
+fn stops_of(trial: Trial) -> List<(Cause, Tick)> {
+  trial.stops.map(stop => (stop.cause, stop.stopped_at))
+}
+
 test "jams may come in any order, twice over, or too late" {
   late = jam_at(:feeder, Int.max_value())
   twice = jam_at(:front, 0)
   trial = run(small_job(), [late, jam_at(:feeder, 9), twice, twice], :new)
-  expect trial.stops.map(stop => stop.incident)
-    == [jam_at(:front, 3), jam_at(:front, 4), jam_at(:feeder, 9)]
+  expect stops_of(trial) == [(:jam(:front), 3), (:jam(:front), 4), (:jam(:feeder), 9)]
   expect trial.missed == [late]
 }
 
@@ -216,7 +219,7 @@ test "a set that never gets its last sheet counts as waste" {
 test "a reload gets a plan even if it throws nothing away, until the job is over" {
   // The tray is at the start of a bank at ticks 0 and 19, and the job is over at 20.
   trial = run(small_job(), [reload_at(20), reload_at(19), reload_at(0), reload_at(0)], :new)
-  expect trial.stops.map(stop => stop.incident) == [reload_at(0), reload_at(0), reload_at(19)]
+  expect stops_of(trial) == [(:reload, 0), (:reload, 0), (:reload, 19)]
   expect trial.stops.all(stop => stop.plan?.tabs_to_skip == 0)
   expect trial.missed == [reload_at(20)]
   expect trial.meters == run(small_job(), [], :new).meters
@@ -226,7 +229,7 @@ test "each pull uses up one double feed, the earliest, and both sheets are waste
   // The only sheet is pulled at tick 1, and again after each stop, at ticks 7 and 13.
   job = Job([:cover], sets: 1, cuts: 5)
   trial = run(job, [double_at(14), double_at(1), double_at(0)], each(Recovery.all))
-  expect trial.stops.map(stop => stop.incident) == [double_at(6), double_at(12)]
+  expect stops_of(trial) == [(:double, 6), (:double, 12)]
   expect trial.missed == [double_at(14)]
   expect trial.meters.wasted == printer.SheetCounts { covers: 4 } and trial.stack.is_right(job)
 }
@@ -235,7 +238,7 @@ test "a divider behind a pair of spare tabs is kept only if a reload came betwee
   // The last spare tab is pulled at tick 7, and the second set's divider at 8.
   (reload_tick, resume_at) = each((0, 5), (7, 8), (8, 5))
   stop = run(small_job(), [double_at(7), reload_at(reload_tick)], :new).stops.last()
-  expect stop?.incident == double_at(12) and stop?.plan?.resume_at == resume_at
+  expect stop?.cause == :double and stop?.stopped_at == 12 and stop?.plan?.resume_at == resume_at
 }
 
 // A jam can find the second pair before the first is found, and a reload can come between them.
@@ -271,13 +274,13 @@ test "until a pair is found, every stop and plan is as it would be without it" (
   for method in Recovery.all {
     without_pair = run(job, later, method).stops
     for at, stop in run(job, [double_at(pulled_at)] + later, method).stops {
-      hit: Place? = match stop.incident.cause {
+      hit: Place? = match stop.cause {
         :double => :exit
         :jam(place) => place
         :reload => none
       }
 
-      if hit is some(place) and stop.incident.tick == pulled_at + Int(place) { break }
+      if hit is some(place) and stop.stopped_at == pulled_at + Int(place) { break }
       expect stop == without_pair[at]
     }
   }
