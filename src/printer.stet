@@ -35,6 +35,15 @@ pub Cause is Shown {
   }
 }
 
+// How long the printer runs on before it knows. A pair has to get from the feeder to the exit's
+// sensor, one place at each tick.
+pub fn Cause.ticks_unnoticed(self) -> Int {
+  match self {
+    :double => Int(Place.exit) - Int(Place.feeder)
+    :jam(_) | :reload => 0
+  }
+}
+
 // It's due at this tick, and happens at its first chance from then on.
 pub data Incident { cause: Cause, tick: Tick }
 pub type Tick = Int where it >= 0
@@ -69,6 +78,16 @@ pub type Event =
   | doubled         // A double feed has been injected. The printer doesn't know, and runs on.
   | stopped(Cause)  // For a double feed, this is when the exit's sensor finds it.
   | finished
+
+// The cause of the incident that this event has used up, if there is one. A double feed is used up
+// at its pull, or it would double the next sheet too. So the sensor's later stop uses up nothing.
+pub fn Event.used_up(self) -> Cause? {
+  match self {
+    :doubled => :double
+    :stopped(:double) | :delivered(_) | :finished => none
+    :stopped(cause) => cause
+  }
+}
 
 pub foreign type Printer
 

@@ -37,31 +37,37 @@ pub fn run(job: Job, includes_trays: Bool = false) -> Sweep {
   var sweep = Sweep {}
   tray_causes: List<Cause> = if includes_trays { [:double, :reload] } else { [] }
   for cause in printer.jam_causes + tray_causes {
-    first_tick = if cause is :double { 1 } else { 0 }  // Nothing is pulled at tick 0.
-    var tally = Tally {}, incident = Incident { cause, tick: first_tick }
-    loop {
-      invariant sweep.total.with_new.wrong_stacks >= 0
-      invariant (sweep.total.with_new.wrong_stacks == 0) == new_recovery_never_failed(job)
+    invariant sweep.total.with_new.wrong_stacks >= 0
+    invariant (sweep.total.with_new.wrong_stacks == 0) == new_recovery_never_failed(job)
 
-      with_new = trial.run(job, [incident], :new)
-      stop = with_new.stops.first() else break
-      one = Tally {
-        runs: 1,
-        with_old: score(job, trial.run(job, [incident], :old), clean_waste),
-        with_new: score(job, with_new, clean_waste),
-      }
-
-      tally.add(one)
-      sweep.total.add(one)
-
-      // A double feed is found some ticks after its pull, and a clean run pulls at every tick.
-      incident.tick = 1 + if cause is :double { incident.tick } else { stop.stopped_at }
-    }
-
+    tally = try_at_every_chance(job, cause, clean_waste)
     sweep.by_cause.push((cause, tally))
+    sweep.total.add(tally)
   }
 
   sweep
+}
+
+// An incident waits for its first chance, so each run finds the next tick at which this can happen.
+fn try_at_every_chance(job: Job, cause: Cause, clean_waste: Int) -> Tally {
+  claim result.with_new.wrong_stacks >= 0
+  claim (result.with_new.wrong_stacks == 0) == new_recovery_never_failed(job)
+
+  var tally = Tally {}, incident = Incident { cause, tick: 0 }
+  loop {
+    invariant tally.with_new.wrong_stacks >= 0
+    invariant (tally.with_new.wrong_stacks == 0) == new_recovery_never_failed(job)
+
+    with_new = trial.run(job, [incident], :new)
+    stop = with_new.stops.first() else return tally
+    tally.add(Tally {
+      runs: 1,
+      with_old: score(job, trial.run(job, [incident], :old), clean_waste),
+      with_new: score(job, with_new, clean_waste),
+    })
+
+    incident.tick = stop.happened_at() + 1
+  }
 }
 
 fn score(job: Job, outcome: Trial, clean_waste: Int) -> Score {

@@ -21,6 +21,9 @@ pub data Stop {
   goes_back_over: Count?,  // the lowest safely delivered set that the plan would print again
 }
 
+// When the incident itself happened. For a double feed, that's when the pair was pulled.
+pub fn Stop.happened_at(self) -> Tick { @stopped_at - @cause.ticks_unnoticed() }
+
 pub data Trial {
   stops: List<Stop>,
   missed: List<Incident>,  // These came too late to meet any paper.
@@ -68,13 +71,12 @@ pub fn run(job: Job, incidents: [Incident], method: Recovery) -> Trial {
   var machine = printer.load(job), schedule = Schedule(incidents)
   var stack = Stack(job), stops = List<Stop>()
   loop {
-    match machine.run(schedule.next_incidents()) {
+    event = machine.run(schedule.next_incidents())
+    if event.used_up() is some(cause) { schedule.remove_next(cause) }
+    match event {
       :delivered(papers) => stack.add(job, papers)
-      :doubled => schedule.remove_next(:double)
-      :stopped(cause) => {
-        if cause is not :double { schedule.remove_next(cause) }
-        stops.push(recover(edit machine, job, cause, method, stack))
-      }
+      :doubled => {}  // No recovery may know of it yet.
+      :stopped(cause) => stops.push(recover(edit machine, job, cause, method, stack))
       :finished => break
     }
   }

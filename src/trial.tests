@@ -234,6 +234,17 @@ test "each pull uses up one double feed, the earliest, and both sheets are waste
   expect trial.meters.wasted == printer.SheetCounts { covers: 4 } and trial.stack.is_right(job)
 }
 
+test "a stop knows when its incident happened, however long that waited or went unnoticed" {
+  (incident, happened_at, stopped_at) = each(
+    (double_at(0), 1, 6),
+    (double_at(4), 4, 9),
+    (jam_at(:front, 0), 3, 3),
+    (reload_at(0), 0, 0),
+  )
+  stop = run(small_job(), [incident], :new).stops[0]
+  expect stop.happened_at() == happened_at and stop.stopped_at == stopped_at
+}
+
 test "a divider behind a pair of spare tabs is kept only if a reload came between them" {
   // The last spare tab is pulled at tick 7, and the second set's divider at 8.
   (reload_tick, resume_at) = each((0, 5), (7, 8), (8, 5))
