@@ -79,15 +79,14 @@ pub fn first_fault(job: Job, set: Count, papers: [Paper]) -> Fault? {
 
 // A repeat is any further copy of a set that was already delivered in good condition, as all those
 // before the job's first set were. It may be faulty too.
-pub type Verdict = good | repeat(Fault?) | faulty(Fault)
-pub data Booklet { set: Count, verdict: Verdict }
+pub data Booklet { set: Count, is_repeat: Bool, fault: Fault? }
 
-pub fn Verdict.fault(self) -> Fault? {
-  match self {
-    :good => none
-    :repeat(fault) => fault
-    :faulty(fault) => fault
-  }
+spec fn good_copy_of(set: Count) -> Booklet { Booklet { set, is_repeat: false, fault: none } }
+
+pub fn Booklet.is_good(self) -> Bool {
+  claim result == (self == good_copy_of(@set))
+
+  not @is_repeat and @fault is none
 }
 
 // Whether these papers, lying on top of the booklets `below`, are rightly described.
@@ -98,10 +97,10 @@ spec fn is_judged_truly(
   first_set: Count,
   below: [Booklet],
 ) -> Bool {
-  is_repeat = booklet.set < first_set or below.has(Booklet { set: booklet.set, verdict: :good })
+  is_repeat = booklet.set < first_set or below.has(good_copy_of(booklet.set))
   papers.first()?.front?.set == booklet.set
-    and (booklet.verdict is :repeat(_)) == is_repeat
-    and (booklet.verdict.fault() is none) == is_whole_set(papers, leaves, booklet.set)
+    and booklet.is_repeat == is_repeat
+    and (booklet.fault is none) == is_whole_set(papers, leaves, booklet.set)
 }
 
 // What was ordered: one whole copy of each set from the job's first to its last, in order, and
@@ -116,10 +115,10 @@ pub spec fn fills_order(delivered: [List<Paper>], job: Job) -> Bool {
 pub spec fn is_lowest_good_set(found: Count?, from: Int, booklets: [Booklet]) -> Bool {
   if found is some(set) {
     set >= from
-      and booklets.has(Booklet { set, verdict: :good })
-      and not booklets.any(booklet => booklet.verdict is :good and from <= booklet.set < set)
+      and booklets.has(good_copy_of(set))
+      and not booklets.any(booklet => booklet.is_good() and from <= booklet.set < set)
   } else {
-    not booklets.any(booklet => booklet.verdict is :good and from <= booklet.set)
+    not booklets.any(booklet => booklet.is_good() and from <= booklet.set)
   }
 }
 
@@ -133,9 +132,7 @@ pub type Stack {
   pub readonly leaves: ProofOnly<List<Leaf>>,
   pub readonly first_set: ProofOnly<Count>,
 }
-  claim every set: Count {
-    @good_sets.has(set) == @booklets.has(Booklet { set, verdict: :good })
-  }
+  claim every set: Count { @good_sets.has(set) == @booklets.has(good_copy_of(set)) }
   claim @good_sets.is_sorted()
   claim @delivered.size == @booklets.size and every at, booklet in @booklets {
     is_judged_truly(booklet, @delivered[at], @leaves, @first_set, @booklets[..at])
@@ -157,30 +154,19 @@ pub fn Stack.add(edit self, job: Job, papers: [Paper]) {
   claim @delivered == old @delivered + [papers] and @is_judged_by(job)
   claim @booklets.size == (old @booklets).size + 1
   claim @booklets[..@booklets.size - 1] == old @booklets
-  claim @booklets.last()?.set == papers.first()?.front?.set
-  claim if @booklets.last() is some(added) {
-    (added.verdict is :good)
-      == (is_whole_set(papers, job.leaves, added.set)
-        and added.set >= job.first_set
-        and not (old @good_sets).has(added.set))
-  }
-
   claim @rejected_sheets
-    == old @rejected_sheets + if @booklets.last()?.verdict == :good { 0 } else { papers.size }
+    == old @rejected_sheets + if @booklets[@booklets.size - 1].is_good() { 0 } else { papers.size }
 
   set = papers[0].front?.set else panic("the path prints the front of every sheet that it collates")
-  fault = first_fault(job, set, papers)
-  verdict: Verdict = if set < job.first_set or @lowest_good_set(from: set) == set {
-    :repeat(fault)
-  } else if fault is some(found) {
-    :faulty(found)
-  } else {
-    :good
+  booklet = Booklet {
+    set,
+    is_repeat: set < job.first_set or @lowest_good_set(from: set) == set,
+    fault: first_fault(job, set, papers),
   }
 
-  @booklets.push(Booklet { set, verdict })
+  @booklets.push(booklet)
   @delivered = proof_only(@delivered + [papers])
-  if verdict is :good {
+  if booklet.is_good() {
     // Sets come nearly in order, so this seldom moves any.
     @good_sets.insert(@good_sets.partition_point(good => good < set), set)
   } else {
@@ -237,7 +223,6 @@ pub fn Stack.is_right(self, job: Job) -> Bool {
     whole_set_has_its_pages(papers, job.leaves, job.first_set + at)
   }
 
-  @booklets.size == job.sets_to_print() and every at, booklet in @booklets {
-    booklet.set == job.first_set + at and booklet.verdict is :good
-  }
+  @booklets.size == job.sets_to_print()
+    and every at, booklet in @booklets { booklet.set == job.first_set + at and booklet.is_good() }
 }

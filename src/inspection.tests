@@ -41,16 +41,20 @@ test "one bad booklet makes the stack wrong" {
   expect not stack_of([good_set(1), copy good_set(2)[..3]]).is_right(small_job())
 }
 
+// For each booklet, whether it's a repeat, and its fault.
+fn verdicts_in(stack: Stack) -> List<(Bool, Fault?)> {
+  stack.booklets.map(booklet => (booklet.is_repeat, booklet.fault))
+}
+
 test "a set is a repeat only once a good copy has been delivered" {
   stack = stack_of([copy good_set(1)[..3], good_set(1), good_set(1)])
-  expect stack.booklets.map(booklet => booklet.verdict)
-    == [:faulty(:ends_before(6)), :good, :repeat(none)]
+  expect verdicts_in(stack) == [(false, :ends_before(6)), (false, none), (true, none)]
   expect stack.rejected_sheets == 7
 }
 
 test "a further copy of a delivered set is a repeat, even if it's spoiled" {
   stack = stack_of([good_set(1), good_set(2), copy good_set(1)[..3]])
-  expect stack.booklets.map(booklet => booklet.verdict) == [:good, :good, :repeat(:ends_before(6))]
+  expect verdicts_in(stack) == [(false, none), (false, none), (true, :ends_before(6))]
 }
 
 test "a stack that starts at a later set is right only with the rest of the order" (
@@ -62,6 +66,6 @@ test "a stack that starts at a later set is right only with the rest of the orde
 
 test "a copy of a set that was taken away is a repeat" {
   stack = stack_of([good_set(1), good_set(40), good_set(41)], first_set: 41)
-  expect stack.booklets.map(booklet => booklet.verdict) == [:repeat(none), :repeat(none), :good]
+  expect verdicts_in(stack) == [(true, none), (true, none), (false, none)]
   expect stack.rejected_sheets == 8
 }

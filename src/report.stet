@@ -126,13 +126,12 @@ fn set_lines<T>(items: [T], set_of: fn(T) -> Count, verdict_of: fn(T) -> Text) -
 }
 
 fn verdict_text(booklet: Booklet) -> Text {
-  match booklet.verdict {
-    :good => "good"
-    :repeat(none) => "REPEAT, already delivered"
-    :repeat(some(fault)) =>
-      "REPEAT, already delivered, and FAULTY, {fault_text(booklet.set, fault)}"
-    :faulty(fault) => "FAULTY, {fault_text(booklet.set, fault)}"
-  }
+  if booklet.is_good() { return "good" }
+
+  var findings = List<Text>()
+  if booklet.is_repeat { findings.push("REPEAT, already delivered") }
+  if booklet.fault is some(fault) { findings.push("FAULTY, {fault_text(booklet.set, fault)}") }
+  findings.join(", and ")
 }
 
 fn fault_text(set: Count, fault: Fault) -> Text {
@@ -174,12 +173,12 @@ fn totals(job: Job, with_old: Trial, with_new: Trial) -> Text {
 
 fn figures(job: Job, trial: Trial) -> List<(Text, Text)> {
   booklets = trial.stack.booklets
-  good = booklets.count(booklet => booklet.verdict is :good)
+  good = booklets.count(booklet => booklet.is_good())
   [
     ("stack", if trial.stack.is_right(job) { "right" } else { "WRONG" }),
     ("  good sets", "{good}/{job.sets_to_print()}"),
-    ("  faulty", "{booklets.count(booklet => booklet.verdict.fault() is not none)}"),
-    ("  repeated", "{booklets.count(booklet => booklet.verdict is :repeat(_))}"),
+    ("  faulty", "{booklets.count(booklet => booklet.fault is not none)}"),
+    ("  repeated", "{booklets.count(booklet => booklet.is_repeat)}"),
     ("wasted sheets", "{trial.wasted_sheets()}"),
     ("  plain", "{trial.meters.wasted.plain}"),
     ("  covers", "{trial.meters.wasted.covers}"),

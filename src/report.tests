@@ -158,7 +158,7 @@ test "every plan that goes back over a safely delivered set is marked, and no ot
     for stop in outcome.stops {
       text = stop_lines(job, stop)
       printed_again = outcome.stack.booklets[..stop.sets_delivered].filter(booklet => {
-        booklet.verdict is :good and resumed_set(text) is some(set) and set <= booklet.set
+        booklet.is_good() and resumed_set(text) is some(set) and set <= booklet.set
       })
 
       lowest = printed_again.map(booklet => booklet.set).min()

@@ -31,7 +31,7 @@ test "the old recovery goes wrong in the finisher while the last delivered set i
 // Counts waste from the other end: what left the trays and isn't in a good booklet.
 fn score_by_trays(job: Job, outcome: Trial) -> Score {
   pulled = outcome.meters.pulled
-  in_good_sets = job.leaves.size * outcome.stack.booklets.count(booklet => booklet.verdict is :good)
+  in_good_sets = job.leaves.size * outcome.stack.booklets.count(booklet => booklet.is_good())
   spare_tabs = job.sets * (job.dividers.round_up(job.cuts) - job.dividers)
   Score {
     wrong_stacks: if outcome.stack.is_right(job) { 0 } else { 1 },

@@ -33,7 +33,7 @@ fn expect_rules_kept(job: Job, incidents: [Incident]) {
 
 fn expect_stock_adds_up(job: Job, trial: Trial) {
   pulled = trial.meters.pulled
-  good = trial.stack.booklets.count(booklet => booklet.verdict is :good)
+  good = trial.stack.booklets.count(booklet => booklet.is_good())
   expect pulled.plain + pulled.covers + pulled.tabs
     == good * job.leaves.size + trial.wasted_sheets()
 }
@@ -302,7 +302,8 @@ test "a clean run delivers the rest of the order, with the waste of a whole orde
 ) {
   rest = List.filled_by(order.sets_to_print, at => inspection.Booklet {
     set: order.first_set + at,
-    verdict: :good,
+    is_repeat: false,
+    fault: none,
   })
 
   for method in Recovery.all {
