@@ -69,6 +69,9 @@ pub fn Job.sets_to_print(self) -> Count { @sets - @first_set + 1 }
 // The set that a sheet is in, if the run's sheets are counted from 0. It may be past the last set.
 pub fn Job.set_of(self, serial: Int) -> Int { @first_set + serial / @leaves.size }
 
+// What that sheet should be, within its set.
+pub fn Job.leaf_of(self, serial: Int) -> read Leaf { @leaves[serial % @leaves.size] }
+
 // What a sheet is made of and how many of its sides are printed. Its page numbers and its tab
 // position are left to Job's claims.
 spec type Material = plain | cover | tab

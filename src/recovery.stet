@@ -97,7 +97,7 @@ fn usable_run(job: Job, sheets: [Tracked], first: Int) -> Size {
 
   for at, sheet in sheets {
     serial = first + at
-    stock = job.leaves[serial % job.leaves.size].stock
+    stock = job.leaf_of(serial).stock
     if sheet.serial != serial or sheet.paper.is_creased or sheet.paper.stock != stock { return at }
   }
 

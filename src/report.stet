@@ -5,7 +5,7 @@ import ./inspection { Booklet, Fault, Stack }
 import ./job { Count, Job, Stock }
 import ./printer { Image, Plan }
 import ./sweep { Sweep, Tally }
-import ./trial { Stop, Trial }
+import ./trial { Caught, Stop, Trial }
 
 pub fn comparison(job: Job, with_old: Trial, with_new: Trial, has_random_jams: Bool) -> Text {
   sections = [
@@ -73,8 +73,7 @@ fn stop_lines(job: Job, stop: Stop) -> Text {
   }
 
   plan = stop.plan else return "  {title}: not noticed\n"
-  caught = "{counted(stop.in_flight, "sheet")} in flight, {stop.half_printed} half printed"
-  var lines = "  {title}: {caught}\n    {plan_line(job, stop, plan)}\n"
+  var lines = "  {title}: {caught_text(stop.caught)}\n    {plan_line(job, stop.caught, plan)}\n"
   if stop.goes_back_over is some(set) {
     lines += "    GOES BACK over set {set}, already delivered\n"
   }
@@ -82,19 +81,23 @@ fn stop_lines(job: Job, stop: Stop) -> Text {
   lines
 }
 
-fn plan_line(job: Job, stop: Stop, plan: Plan) -> Text {
+fn caught_text(caught: Caught) -> Text {
+  "{counted(caught.in_flight, "sheet")} in flight, {caught.half_printed} half printed"
+}
+
+fn plan_line(job: Job, caught: Caught, plan: Plan) -> Text {
   var steps = List<Text>()
-  if plan.discards_partial_set and stop.collated > 0 {
-    steps.push("discard a partial set of {stop.collated}")
+  if plan.discards_partial_set and caught.collated > 0 {
+    steps.push("discard a partial set of {caught.collated}")
   }
 
   if plan.kept_in_flight > 0 { steps.push("keep {plan.kept_in_flight}") }
-  purged = stop.in_flight - plan.kept_in_flight
+  purged = caught.in_flight - plan.kept_in_flight
   if purged > 0 { steps.push("purge {purged}") }
   if plan.tabs_to_skip > 0 { steps.push("skip {counted(plan.tabs_to_skip, "tab")}") }
 
   set = job.set_of(plan.resume_at)
-  page = job.leaves[plan.resume_at % job.leaves.size].front
+  page = job.leaf_of(plan.resume_at).front
   steps.push(
     if set > job.sets { "nothing left to print" } else { "resume at set {set} page {page}" }
   )

@@ -120,18 +120,7 @@ test "a plan is told by its steps that do something" {
     (false, 2, 2, 8, 0, "keep 2, nothing left to print"),
   )
   plan = Plan { discards_partial_set, kept_in_flight, resume_at, tabs_to_skip }
-  stop = Stop {
-    cause: :jam(:feeder),
-    stopped_at: 0,
-    sets_delivered: 0,
-    collated,
-    in_flight: 2,
-    half_printed: 0,
-    plan,
-    goes_back_over: none,
-  }
-
-  expect plan_line(small_job(), stop, plan) == line
+  expect plan_line(small_job(), Caught { collated, in_flight: 2, half_printed: 0 }, plan) == line
 }
 
 // The booklets are thin, so that sets are delivered between the incidents.
@@ -157,7 +146,7 @@ test "every plan that goes back over a safely delivered set is marked, and no ot
   run.for_each_trial((job, outcome) => {
     for stop in outcome.stops {
       text = stop_lines(job, stop)
-      printed_again = outcome.stack.booklets[..stop.sets_delivered].filter(booklet => {
+      printed_again = outcome.stack.booklets[..stop.booklets_delivered].filter(booklet => {
         booklet.is_good() and resumed_set(text) is some(set) and set <= booklet.set
       })
 

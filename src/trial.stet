@@ -3,7 +3,9 @@
 import random
 import ./inspection { Stack, is_lowest_good_set }
 import ./job { Count, Job }
-import ./printer { Cause, Controller, Event, Incident, Meters, Paper, Plan, Tick, Tracked }
+import ./printer {
+  Cause, Controller, Event, Incident, Meters, Paper, Plan, Tick, Tracked, Tracking,
+}
 import ./recovery
 
 pub type Recovery = old | new
@@ -13,13 +15,14 @@ pub type Recovery = old | new
 pub data Stop {
   cause: Cause,
   stopped_at: Tick,
-  sets_delivered: Size,
-  collated: Size,
-  in_flight: Size,
-  half_printed: Size,
+  booklets_delivered: Size,  // by then, including repeats and faulty ones
+  caught: Caught,
   plan: Plan?,             // This is none if the recovery carried on unaware.
   goes_back_over: Count?,  // the lowest safely delivered set that the plan would print again
 }
+
+// The sheets that a stop finds on their way to a booklet. Those half printed are also in flight.
+pub data Caught { collated: Size, in_flight: Size, half_printed: Size }
 
 // When the incident itself happened. For a double feed, that's when the pair was pulled.
 pub fn Stop.happened_at(self) -> Tick { @stopped_at - @cause.ticks_unnoticed() }
@@ -123,33 +126,49 @@ fn recover(
   }
 
   tracking = machine.tracking()
-  plan: Plan? = match (method, cause) {
-    (:old, :double) => machine.old_plan(:exit)
-    (:old, :jam(place)) => machine.old_plan(place)
-    (:old, :reload) => none
-    (:new, _) => recovery.plan(job, tracking)
-  }
-
+  plan = choose_plan(edit machine, job, cause, method, tracking)
   if plan is some(made) { machine.restart(made) }
 
   Stop {
     cause,
     stopped_at: machine.meters().ticks,
-    sets_delivered: stack.booklets.size,
+    booklets_delivered: stack.booklets.size,
+    caught: count_caught(job, tracking),
+    plan,
+    goes_back_over: set_gone_back_over(job, plan, stack),
+  }
+}
+
+fn choose_plan(
+  edit machine: printer.Printer,
+  job: Job,
+  cause: Cause,
+  method: Recovery,
+  tracking: Tracking,
+) -> Plan? {
+  match (method, cause) {
+    (:old, :double) => machine.old_plan(:exit)
+    (:old, :jam(place)) => machine.old_plan(place)
+    (:old, :reload) => none
+    (:new, _) => recovery.plan(job, tracking)
+  }
+}
+
+fn set_gone_back_over(job: Job, plan: Plan?, stack: Stack) -> Count? {
+  made = try plan
+  stack.lowest_good_set(from: job.set_of(made.resume_at))
+}
+
+fn count_caught(job: Job, tracking: Tracking) -> Caught {
+  Caught {
     collated: tracking.partial_set.size,
     in_flight: tracking.in_flight.size,
     half_printed: tracking.in_flight.count(sheet => is_half_printed(job, sheet)),
-    plan,
-    goes_back_over: if plan is some(made) {
-      stack.lowest_good_set(from: job.set_of(made.resume_at))
-    } else {
-      none
-    },
   }
 }
 
 fn is_half_printed(job: Job, sheet: Tracked) -> Bool {
-  leaf = job.leaves[sheet.serial % job.leaves.size]
+  leaf = job.leaf_of(sheet.serial)
   leaf.back is not none and sheet.paper.front is not none and sheet.paper.back is none
 }
 
@@ -160,7 +179,7 @@ pub fn Trial.wasted_sheets(self) -> Int {
 }
 
 pub fn Trial.has_restart_after_delivery(self) -> Bool {
-  @stops.any(stop => stop.plan is not none and stop.sets_delivered > 0)
+  @stops.any(stop => stop.plan is not none and stop.booklets_delivered > 0)
 }
 
 // Scatters jams over the time that the job takes when nothing jams.

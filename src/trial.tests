@@ -1,7 +1,7 @@
 // These tests run whole jobs through the real C paper path.
 
 import ./path_model { PathModel, count_stock }
-import ./printer { Place, Tracking }
+import ./printer { Place }
 import ./samples {
   EarlyTick, Few, Order, ShortOrder, double_at, jam_at, layouts, long_job, reload_at, small_job,
 }
@@ -10,7 +10,7 @@ fn expect_rules_kept(job: Job, incidents: [Incident]) {
   trial = run(job, incidents, :new)
   expect trial.stack.is_right(job)
   for stop in trial.stops {
-    expect stop.plan is some(plan) and plan.resume_at >= stop.sets_delivered * job.leaves.size
+    expect stop.plan is some(plan) and plan.resume_at >= stop.booklets_delivered * job.leaves.size
     expect stop.goes_back_over is none
   }
 
@@ -93,8 +93,9 @@ fn expect_model_agrees(job: Job, incidents: [Incident], method: Recovery) {
         stop = stops.remove(0)
         found = model.tracking()
         expect stop.cause == cause and stop.stopped_at == model.meters().ticks
-        expect stop.sets_delivered == found.sets_delivered
-        expect stop.collated == found.partial_set.size and stop.in_flight == found.in_flight.size
+        expect stop.booklets_delivered == found.sets_delivered
+        expect stop.caught.collated == found.partial_set.size
+        expect stop.caught.in_flight == found.in_flight.size
 
         ahead = match cause {
           :double => model.in_flight_past(:exit)
@@ -207,7 +208,7 @@ test "random jams reach every place, and every tick of a clean run" {
 test "a sheet is half printed only if it has a back to come" {
   // At tick 4 the cover is in the inverter, and the divider has just had its one side printed.
   stop = run(small_job(), [jam_at(:feeder, 4)], :new).stops[0]
-  expect stop.in_flight == 3 and stop.half_printed == 1
+  expect stop.caught.in_flight == 3 and stop.caught.half_printed == 1
 }
 
 test "a set that never gets its last sheet counts as waste" {
