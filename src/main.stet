@@ -5,6 +5,7 @@
 import cli
 import io
 import ./command_line { CompareOptions, Options, SweepOptions }
+import ./comparison
 import ./inspection { fills_order }
 import ./job { Job }
 import ./report
@@ -19,22 +20,20 @@ fn compare(job: Job, options: CompareOptions) -> Outcome {
     and result.is_new_right == fills_order(outcome.stack.delivered, job)
 
   // The report compares the old recovery with the new one, on this job and the same incidents.
-  claim before report.comparison(shown_job, shown_old, shown_new, _) {
+  claim before report.comparison_text(shown_job, shown) {
     shown_job == job and any trial.random_jams(for_job, count, seed) returned drawn {
       for_job == job
         and count == options.random
         and seed == options.seed
-        and trial.run(job, options.along_with(drawn), :old) returned shown_old
-        and trial.run(job, options.along_with(drawn), :new) returned shown_new
+        and trial.run(job, options.along_with(drawn), :old) returned shown.with_old.trial
+        and trial.run(job, options.along_with(drawn), :new) returned shown.with_new.trial
     }
   }
 
-  incidents = options.chosen_incidents() + trial.random_jams(job, options.random, options.seed)
-  with_old = trial.run(job, incidents, :old)
-  with_new = trial.run(job, incidents, :new)
+  results = comparison.run(job, options.chosen_incidents(), options.random, options.seed)
   Outcome {
-    text: report.comparison(job, with_old, with_new, has_random_jams: options.random > 0),
-    is_new_right: with_new.stack.is_right(job),
+    text: report.comparison_text(job, results),
+    is_new_right: results.with_new.trial.stack.is_right(job),
   }
 }
 

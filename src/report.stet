@@ -1,18 +1,19 @@
 // Puts the results of trials into words.
 
 import unicode
+import ./comparison { Comparison, Section }
 import ./inspection { Booklet, Fault, Stack }
 import ./job { Count, Job, Stock }
 import ./printer { Image, Plan }
 import ./sweep { Sweep, Tally }
 import ./trial { Caught, Stop, Trial }
 
-pub fn comparison(job: Job, with_old: Trial, with_new: Trial, has_random_jams: Bool) -> Text {
+pub fn comparison_text(job: Job, results: Comparison) -> Text {
   sections = [
     job_line(job),
-    "Old recovery (C)\n{story(job, with_old, has_random_jams)}",
-    "New recovery\n{story(job, with_new, has_random_jams)}",
-    totals(job, with_old, with_new),
+    "Old recovery (C)\n{story(job, results.with_old)}",
+    "New recovery\n{story(job, results.with_new)}",
+    totals(job, results.with_old.trial, results.with_new.trial),
   ]
   sections.join("\n")
 }
@@ -52,15 +53,14 @@ fn job_line(job: Job) -> Text {
   "{line}\n"
 }
 
-fn story(job: Job, trial: Trial, has_random_jams: Bool) -> Text {
+fn story(job: Job, section: Section) -> Text {
+  trial = section.trial
   var text = ""
   for stop in trial.stops { text += stop_lines(job, stop) }
   for incident in trial.missed { text += "  {incident} met no paper\n" }
   text += stack_lines(trial.stack)
   text += set_lines(trial.stack.missing_sets(job), set => set, _ => "MISSING")
-  if has_random_jams and job.sets_to_print() > 1 and not trial.has_restart_after_delivery() {
-    text += "  UNTRIED: no restart came after a delivery\n"
-  }
+  if section.is_untried { text += "  UNTRIED: no restart came after a delivery\n" }
 
   text
 }

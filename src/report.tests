@@ -159,7 +159,8 @@ test "every plan that goes back over a safely delivered set is marked, and no ot
 
 // The listing has the stack's booklets, and then each other set of the run, in the fewest lines.
 fn expect_every_set_named(job: Job, outcome: Trial) {
-  text = story(job, Trial { ..outcome, stops: [], missed: [] }, has_random_jams: false)
+  just_the_stack = Trial { ..outcome, stops: [], missed: [] }
+  text = story(job, Section { trial: just_the_stack, is_untried: false })
   var expected = outcome.stack.booklets.map(booklet => (Int(booklet.set), verdict_text(booklet)))
   var gaps = 0
   for set in job.first_set..=job.sets {

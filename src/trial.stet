@@ -178,10 +178,6 @@ pub fn Trial.wasted_sheets(self) -> Int {
   wasted.plain + wasted.covers + wasted.tabs + @stack.rejected_sheets
 }
 
-pub fn Trial.has_restart_after_delivery(self) -> Bool {
-  @stops.any(stop => stop.plan is not none and stop.booklets_delivered > 0)
-}
-
 // Scatters jams over the time that the job takes when nothing jams.
 pub fn random_jams(job: Job, count: Size, seed: Int) -> List<Incident> {
   if count == 0 { return [] }  // This saves a run of the whole job.
