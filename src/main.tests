@@ -1,59 +1,13 @@
-// These tests run the real main, and the real C code, on a simulated machine.
+// The exit codes of a command that's accepted. Refusals are tested in command_line.tests.
+
 import server/scenarios { run_command, start_command }
-import ./command_line { JamOption, TickOption }
-import ./printer { Cause, Controller, Event, Incident, Printer, Tracking }
-import ./samples { EarlyTick, Few, jam_at, layouts, reload_at }
-import ./tool { expect_line, expect_report, small_job_arguments, with_tool }
+import ./printer { Cause, Controller, Event, Incident, Place, Printer, Tick, Tracking }
+import ./tool { expect_line, small_job_arguments, with_tool }
 
-test "random jams add to the chosen ones, and a seed repeats them" with scenarios {
-  with_tool(() => {
-    command = "compare {small_job_arguments} --jam exit@0 --random 4 --seed"
-    outcome = run_command("{command} 7")
-    expect outcome.exit_code == 0 and outcome.stdout.count("@") == 2 * 5
-    expect run_command("{command} 7") == outcome
-    expect run_command("{command} 8") != outcome
-  })
-}
+// This lets another module's test run `compare` without a simulated machine.
+pub fn report_of(job: Job, options: CompareOptions) -> Text { compare(job, options).text }
 
-test "random jams mix with chosen incidents, and a reload that's not noticed is no restart"
-    with scenarios {
-  command = "compare 20 --sets 2 --random 1 --seed 1 --jam aligner@2 --reload 30"
-  stdout = """
-    2 sets of 20 pages on 10 sheets
-
-    Old recovery (C)
-      jam aligner@2: 1 sheet in flight, 0 half printed
-        purge 1, resume at set 1 page 1
-      jam bridge@16: 6 sheets in flight, 2 half printed
-        purge 6, resume at set 1 page 17
-      reload@30: not noticed
-      set 1: FAULTY, page 17 is where page 15 should be
-      set 2: good
-      UNTRIED: no restart came after a delivery
-
-    New recovery
-      jam aligner@2: 1 sheet in flight, 0 half printed
-        purge 1, resume at set 1 page 1
-      jam bridge@16: 6 sheets in flight, 2 half printed
-        purge 6, resume at set 1 page 15
-      reload@30: 6 sheets in flight, 2 half printed
-        keep 6, nothing left to print
-      sets 1-2: good
-
-                                    old    new
-    stack                         WRONG  right
-      good sets                     1/2    2/2
-      faulty                          1      0
-      repeated                        0      0
-    wasted sheets                    18      9
-      plain                           9      9
-      covers                          0      0
-      tabs                            0      0
-      in faulty or repeated sets      9      0
-
-    """
-  expect_report(command, stdout)
-}
+// Output that's lost
 
 test "a reader that goes away ends the tool with 141" with scenarios {
   with_tool(() => {
@@ -71,16 +25,18 @@ test "output that can't be written ends the tool with 3" with scenarios {
   })
 }
 
+// A wrong stack from the new recovery
+
 // The real controller, except that it reports one tab too many after a certain stop. Only the new
 // recovery plans from the tracking, so only it is misled.
-shared type MiscountsTabs { after: Incident, latest: Incident? = none }
+shared type MiscountsTabs { after: (Cause, Tick), latest: (Cause, Tick)? = none }
 
 MiscountsTabs is Controller {
   forward open, old_plan, restart, meters
 
   fn run(edit self, edit printer: Printer, incidents: [Incident]) -> Event {
     event = printer.run(incidents)
-    if event is :stopped(cause) { @latest = Incident { cause, tick: printer.meters().ticks } }
+    if event is :stopped(cause) { @latest = (cause, printer.meters().ticks) }
     event
   }
 
@@ -92,12 +48,12 @@ MiscountsTabs is Controller {
 }
 
 test "a comparison exits with 1 if the new recovery's stack is wrong" with scenarios {
-  (jam, line) = each(
-    (jam_at(:aligner, 5), "stack                         right  WRONG"),
-    (jam_at(:feeder, 2), "stack                         WRONG  WRONG"),
+  (place, tick, line) = each(
+    (Place.aligner, 5, "stack                         right  WRONG"),
+    (Place.feeder, 2, "stack                         WRONG  WRONG"),
   )
-  with Controller = MiscountsTabs { after: jam } {
-    expect_line("compare {small_job_arguments} --jam {jam}", line, exit_code: 1)
+  with Controller = MiscountsTabs { after: (:jam(place), tick) } {
+    expect_line("compare {small_job_arguments} --jam {place.name}@{tick}", line, exit_code: 1)
   }
 }
 
@@ -105,7 +61,7 @@ test "a sweep exits with 1 if just one of the new recovery's stacks is wrong" wi
   cause: Cause = each(:jam(:feeder), :jam(:exit), :jam(:collator), :double, :reload)
   option = if cause is :jam(_) { "" } else { " --trays" }
   tick = if cause is :reload { 7 } else { 8 }  // A divider has to be left to feed.
-  with Controller = MiscountsTabs { after: Incident { cause, tick } } {
+  with Controller = MiscountsTabs { after: (cause, tick) } {
     with_tool(() => {
       outcome = run_command("sweep {small_job_arguments}{option}")
       expect outcome.exit_code == 1
@@ -114,225 +70,5 @@ test "a sweep exits with 1 if just one of the new recovery's stacks is wrong" wi
       new_wrong = rows.filter(row => row[3] != "0").map(row => "{row[0]} {row[3]}")
       expect new_wrong == ["{cause} 1", "all 1"]
     })
-  }
-}
-
-test "random jams that all come before the first delivery leave both recoveries untried"
-    with scenarios {
-  command = "compare cover tab 6 tab 3 cover --random 20"
-  stdout = """
-    3 sets of 15 pages on 9 sheets, with 2 dividers on 5-cut tabs
-
-    Old recovery (C)
-      jam feeder@3: 2 sheets in flight, 1 half printed
-        purge 2, skip 4 tabs, resume at set 1 page 1
-      jam bridge@7: 1 sheet in flight, 1 half printed
-        purge 1, skip 1 tab, resume at set 1 page 1
-      jam inverter@10: 2 sheets in flight, 1 half printed
-        purge 2, skip 4 tabs, resume at set 1 page 1
-      jam exit@11: 1 sheet in flight, 0 half printed
-        purge 1, skip 4 tabs, resume at set 1 page 1
-      jam exit@16: 1 sheet in flight, 0 half printed
-        purge 1, resume at set 1 page 1
-      jam feeder@17: 0 sheets in flight, 0 half printed
-        resume at set 1 page 1
-      jam inverter@17: 0 sheets in flight, 0 half printed
-        resume at set 1 page 1
-      jam exit@17: 0 sheets in flight, 0 half printed
-        resume at set 1 page 1
-      jam inverter@21: 3 sheets in flight, 0 half printed
-        purge 3, skip 4 tabs, resume at set 1 page 1
-      jam feeder@22: 0 sheets in flight, 0 half printed
-        skip 4 tabs, resume at set 1 page 1
-      jam back@23: 1 sheet in flight, 0 half printed
-        purge 1, skip 4 tabs, resume at set 1 page 1
-      jam bridge@26: 1 sheet in flight, 1 half printed
-        purge 1, skip 2 tabs, resume at set 1 page 1
-      jam collator@34: 5 sheets in flight, 2 half printed
-        discard a partial set of 1, purge 5, skip 3 tabs, resume at set 1 page 1
-      jam front@37: 0 sheets in flight, 0 half printed
-        skip 1 tab, resume at set 1 page 1
-      jam inverter@37: 0 sheets in flight, 0 half printed
-        skip 1 tab, resume at set 1 page 1
-      jam feeder@38: 0 sheets in flight, 0 half printed
-        skip 1 tab, resume at set 1 page 1
-      jam exit@41: 2 sheets in flight, 1 half printed
-        purge 2, skip 4 tabs, resume at set 1 page 1
-      jam bridge@43: 1 sheet in flight, 0 half printed
-        purge 1, skip 3 tabs, resume at set 1 page 1
-      jam stapler@62: 4 sheets in flight, 0 half printed
-        purge 4, skip 4 tabs, resume at set 1 page 1
-      jam stapler@82: 4 sheets in flight, 0 half printed
-        purge 4, skip 4 tabs, resume at set 1 page 1
-      sets 1-3: good
-      UNTRIED: no restart came after a delivery
-
-    New recovery
-      jam feeder@3: 2 sheets in flight, 1 half printed
-        keep 2, resume at set 1 page 4
-      jam bridge@7: 5 sheets in flight, 2 half printed
-        purge 5, skip 3 tabs, resume at set 1 page 1
-      jam inverter@10: 1 sheet in flight, 1 half printed
-        keep 1, skip 1 tab, resume at set 1 page 3
-      jam exit@11: 1 sheet in flight, 1 half printed
-        keep 1, resume at set 1 page 3
-      jam exit@16: 5 sheets in flight, 2 half printed
-        keep 5, skip 3 tabs, resume at set 1 page 11
-      jam feeder@17: 5 sheets in flight, 2 half printed
-        keep 5, skip 3 tabs, resume at set 1 page 11
-      jam inverter@17: 4 sheets in flight, 1 half printed
-        keep 2, purge 2, skip 4 tabs, resume at set 1 page 6
-      jam exit@17: 1 sheet in flight, 0 half printed
-        purge 1, skip 3 tabs, resume at set 1 page 3
-      jam inverter@21: 1 sheet in flight, 0 half printed
-        keep 1, resume at set 1 page 4
-      jam feeder@22: 1 sheet in flight, 0 half printed
-        keep 1, resume at set 1 page 4
-      jam back@23: 2 sheets in flight, 0 half printed
-        keep 2, resume at set 1 page 6
-      jam collator@24: 3 sheets in flight, 0 half printed
-        discard a partial set of 1, purge 3, skip 4 tabs, resume at set 1 page 1
-      jam bridge@26: 1 sheet in flight, 0 half printed
-        keep 1, skip 3 tabs, resume at set 1 page 3
-      jam front@37: 6 sheets in flight, 0 half printed
-        keep 4, purge 2, skip 3 tabs, resume at set 1 page 11
-      jam inverter@37: 3 sheets in flight, 0 half printed
-        keep 3, skip 4 tabs, resume at set 1 page 10
-      jam feeder@38: 2 sheets in flight, 0 half printed
-        keep 2, skip 3 tabs, resume at set 1 page 10
-      jam exit@41: 0 sheets in flight, 0 half printed
-        resume at set 1 page 10
-      jam bridge@43: 2 sheets in flight, 0 half printed
-        keep 2, skip 3 tabs, resume at set 1 page 13
-      jam stapler@52: 4 sheets in flight, 0 half printed
-        purge 4, skip 4 tabs, resume at set 1 page 1
-      jam stapler@72: 4 sheets in flight, 0 half printed
-        purge 4, skip 4 tabs, resume at set 1 page 1
-      sets 1-3: good
-      UNTRIED: no restart came after a delivery
-
-                                    old    new
-    stack                         right  right
-      good sets                     3/3    3/3
-      faulty                          0      0
-      repeated                        0      0
-    wasted sheets                    95     85
-      plain                          20     27
-      covers                         21      9
-      tabs                           54     49
-      in faulty or repeated sets      0      0
-
-    """
-  expect_report(command, stdout)
-}
-
-test "each recovery is called untried by its own run" with scenarios {
-  command = "compare cover tab 6 tab 3 cover --random 2 --seed 60"
-  stdout = """
-    3 sets of 15 pages on 9 sheets, with 2 dividers on 5-cut tabs
-
-    Old recovery (C)
-      jam aligner@9: 6 sheets in flight, 1 half printed
-        keep 1, purge 5, skip 4 tabs, resume at set 1 page 6
-      jam back@26: 4 sheets in flight, 0 half printed
-        keep 1, purge 3, skip 4 tabs, resume at set 2 page 3
-      sets 1-3: good
-      UNTRIED: no restart came after a delivery
-
-    New recovery
-      jam aligner@9: 6 sheets in flight, 1 half printed
-        keep 5, purge 1, skip 3 tabs, resume at set 1 page 13
-      jam back@26: 4 sheets in flight, 2 half printed
-        keep 2, purge 2, skip 1 tab, resume at set 2 page 13
-      sets 1-3: good
-
-                                    old    new
-    stack                         right  right
-      good sets                     3/3    3/3
-      faulty                          0      0
-      repeated                        0      0
-    wasted sheets                    26     14
-      plain                           6      2
-      covers                          1      3
-      tabs                           19      9
-      in faulty or repeated sets      0      0
-
-    """
-  expect_report(command, stdout)
-}
-
-test "a run of one set is never called untried" with scenarios {
-  command = "compare 20 --sets 5 --first-set 5 --random 2"
-  stdout = """
-    5 sets of 20 pages on 10 sheets, starting at set 5
-
-    Old recovery (C)
-      jam exit@8: 6 sheets in flight, 2 half printed
-        keep 1, purge 5, resume at set 5 page 5
-      jam bridge@11: 3 sheets in flight, 1 half printed
-        purge 3, resume at set 5 page 5
-      set 5: good
-
-    New recovery
-      jam exit@8: 6 sheets in flight, 2 half printed
-        keep 1, purge 5, resume at set 5 page 5
-      jam bridge@11: 3 sheets in flight, 1 half printed
-        keep 3, resume at set 5 page 11
-      set 5: good
-
-                                    old    new
-    stack                         right  right
-      good sets                     1/1    1/1
-      faulty                          0      0
-      repeated                        0      0
-    wasted sheets                     9      6
-      plain                           9      6
-      covers                          0      0
-      tabs                            0      0
-      in faulty or repeated sets      0      0
-
-    """
-  expect_report(command, stdout)
-}
-
-type UpToThree = Int where 0 <= it <= 3
-
-// Whether the controller, since the first `skipped` of its runs, has been restarted after it had
-// delivered a booklet. It's restarted after every stop but a reload under the old recovery.
-fn has_restart_after_delivery(skipped: Size, method: trial.Recovery) -> Bool {
-  events = Controller.run.calls[skipped..].filter_map(call => call.result)
-  first = events.find_where(event => event is :delivered(_)) else return false
-  events[first..].any(event => event is :stopped(cause) and (method, cause) != (:old, :reload))
-}
-
-test "random jams on several sets either restart after a delivery, or the section ends by saying so" (
-  first_set: Few,
-  more_sets: UpToThree,
-  random: UpToThree,
-  seed: Int,
-  jam: JamOption?,
-  reload: EarlyTick?,
-) {
-  job = Job(each(layouts), sets: first_set + more_sets, cuts: 3, first_set: first_set)
-  var options = CompareOptions { jams: [], doubles: [], reloads: [], random, seed }
-  var incidents = trial.random_jams(job, random, seed)
-  if jam is some(chosen) {
-    options.jams.push(chosen)
-    incidents.push(jam_at(chosen.place, chosen.tick))
-  }
-
-  if reload is some(tick) {
-    options.reloads.push(TickOption { tick })
-    incidents.push(reload_at(tick))
-  }
-
-  sections = compare(job, options).text.split_text("\n\n").map(section => copy section)
-  for at, method in trial.Recovery.all {
-    skipped = Controller.run.calls.size
-    _ = trial.run(job, incidents, method)
-    is_untried = random > 0 and more_sets > 0 and not has_restart_after_delivery(skipped, method)
-    section = sections[1 + at]
-    expect section.ends_with("\n  UNTRIED: no restart came after a delivery") == is_untried
-    expect section.count("UNTRIED") == if is_untried { 1 } else { 0 }
   }
 }
