@@ -1,4 +1,4 @@
-import ./samples { good_set, image, small_job, stack_of }
+import ./samples { SetNumber, good_set, image, small_job, stack_of }
 
 fn fault_after(damage: fn(edit List<Paper>)) -> Fault? {
   var papers = good_set(1)
@@ -30,8 +30,6 @@ test "of several faults, the one nearest the front is named" {
   }) == :creased(3)
 }
 
-type SetNumber = Int where 1 <= it <= 3
-
 test "a stack is right only with each set once, in order" (sets: List<SetNumber>) {
   expect stack_of(sets.map(set => good_set(set))).is_right(small_job()) == (sets == [1, 2])
 }
@@ -62,6 +60,10 @@ test "a stack that starts at a later set is right only with the rest of the orde
 ) {
   stack = stack_of(sets.map(set => good_set(set)), first_set: 2)
   expect stack.is_right(small_job(first_set: 2)) == (sets == [2, 3])
+}
+
+test "a stack with just the rest of the order is right" {
+  expect stack_of([good_set(2), good_set(3)], first_set: 2).is_right(small_job(first_set: 2))
 }
 
 test "a copy of a set that was taken away is a repeat" {

@@ -1,5 +1,7 @@
 import ./printer { Cause, Incident, Meters, Paper, Plan, SheetCounts }
-import ./samples { EarlyTick, Few, FirstSet, good_set, layouts, small_job, stack_of }
+import ./samples {
+  EarlyTick, Few, SetNumber, SetRange, good_set, incidents_of, layouts, small_job, stack_of,
+}
 import ./trial { Recovery }
 
 table Damage | shown_as: Str {
@@ -37,8 +39,6 @@ fn read_back(lines: Str) -> List<(Int, Text)> {
 
   booklets
 }
-
-type SetNumber = Int where 1 <= it <= 4
 
 test "each booklet is shown with its own verdict, however the lines are shared" (
   booklets: List<(SetNumber, Damage)>,
@@ -124,12 +124,9 @@ test "a plan is told by its steps that do something" {
 }
 
 // The booklets are thin, so that sets are delivered between the incidents.
-data ShortRun { first_set: FirstSet, sets_to_print: Few, hits: List<(Cause, EarlyTick)> }
-
-fn ShortRun.for_each_trial(self, check: fn(Job, Trial)) {
-  incidents = @hits.map(((cause, tick)) => Incident { cause, tick })
+fn for_each_trial(sets: SetRange, incidents: [Incident], check: fn(Job, Trial)) {
   for parts in layouts {
-    job = Job(parts, sets: @first_set + @sets_to_print - 1, cuts: 3, first_set: @first_set)
+    job = sets.job(parts, cuts: 3)
     for method in Recovery.all { check(job, trial.run(job, incidents, method)) }
   }
 }
@@ -141,9 +138,10 @@ fn resumed_set(lines: Str) -> Int? {
 }
 
 test "every plan that goes back over a safely delivered set is marked, and no other is" (
-  run: ShortRun,
+  sets: SetRange,
+  hits: List<(Cause, EarlyTick)>,
 ) {
-  run.for_each_trial((job, outcome) => {
+  for_each_trial(sets, incidents_of(hits), (job, outcome) => {
     for stop in outcome.stops {
       text = stop_lines(job, stop)
       printed_again = outcome.stack.booklets[..stop.booklets_delivered].filter(booklet => {
@@ -184,9 +182,10 @@ test "every set of the run is named, by a booklet or as missing, whatever is in 
 }
 
 test "every set of the run is named, by a booklet or as missing, whatever the incidents" (
-  run: ShortRun,
+  sets: SetRange,
+  hits: List<(Cause, EarlyTick)>,
 ) {
-  run.for_each_trial((job, outcome) => expect_every_set_named(job, outcome))
+  for_each_trial(sets, incidents_of(hits), (job, outcome) => expect_every_set_named(job, outcome))
 }
 
 test "the first line's counts have their commas, from any first set" {

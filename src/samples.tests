@@ -1,8 +1,9 @@
-// Jobs that several modules test with.
+// The jobs, paper and incidents that several modules test with, and the helpers that they share.
 
 import ./inspection { Stack }
 import ./job { Count, Job, Part }
-import ./printer { Image, Incident, Paper, Place, Tick }
+import ./printer { Cause, Image, Incident, Paper, Place, Tick }
+import ./trial { Trial }
 
 // It has two sets to print.
 pub fn small_job(first_set: Count = 1) -> Job {
@@ -24,11 +25,22 @@ pub fn good_set(set: Count) -> List<Paper> {
   ]
 }
 
+// With so few, a generated stack often has a set twice.
+pub type SetNumber = Int where 1 <= it <= 4
+
 pub fn stack_of(booklets: [List<Paper>], first_set: Count = 1) -> Stack {
   job = small_job(first_set)
   var stack = Stack(job)
   for papers in booklets { stack.add(job, papers) }
   stack
+}
+
+// Counts waste from the other end: what left the trays and isn't in a good booklet. This checks
+// `Trial.wasted_sheets`, so it mustn't use that or the figures that it adds up.
+pub fn waste_by_trays(job: Job, outcome: Trial) -> Int {
+  pulled = outcome.meters.pulled
+  good = outcome.stack.booklets.count(booklet => booklet.is_good())
+  pulled.plain + pulled.covers + pulled.tabs - good * job.leaves.size
 }
 
 pub const layouts: List<List<Part>> = [
@@ -42,6 +54,24 @@ pub const layouts: List<List<Part>> = [
 // Small numbers make jams fall close together, and on each other's reprints.
 pub type Few = Int where 1 <= it <= 7
 pub type EarlyTick = Int where 0 <= it <= 60
+
+// A test that draws each kind as a list of its own gets as many double feeds, and as many reloads,
+// as it does jams.
+pub fn incidents_by_kind(
+  jams: [(Place, EarlyTick)],
+  doubles: [EarlyTick],
+  reloads: [EarlyTick],
+) -> List<Incident> {
+  jams.map(((place, tick)) => jam_at(place, tick))
+    + doubles.map(tick => double_at(tick))
+    + reloads.map(tick => reload_at(tick))
+}
+
+// A test that draws one list of all kinds gets fewer in all, so more sets come out between them.
+pub fn incidents_of(hits: [(Cause, EarlyTick)]) -> List<Incident> {
+  hits.map(((cause, tick)) => Incident { cause, tick })
+}
+
 pub type SmallPart = cover | divider | body(Few)
 
 fn SmallPart.part(self) -> Part {
@@ -55,22 +85,25 @@ fn SmallPart.part(self) -> Part {
 // This leaves numbers for a few more sets.
 pub type FirstSet = Int where 1 <= it <= 2_147_483_641
 
-// What a test generates a job from.
-pub data Order {
-  first: SmallPart,
-  rest: List<SmallPart>,
-  first_set: FirstSet,
-  sets_to_print: Few,
-  cuts: Few,
+// The sets that a run prints.
+pub data SetRange { first: FirstSet, count: Few }
+
+pub fn SetRange.job(self, parts: [Part], cuts: Count) -> Job {
+  Job(parts, @first + @count - 1, cuts, @first)
 }
+
+// What a test generates a job from.
+pub data Order { first: SmallPart, rest: List<SmallPart>, sets: SetRange, cuts: Few }
 
 // The model's time grows with the square of a job's size.
 pub type ShortOrder = Order where it.rest.size < 32
 
 pub fn Order.job(self) -> Job {
-  sets = @first_set + @sets_to_print - 1
-  Job([@first.part()] + @rest.map(part => part.part()), sets, @cuts, @first_set)
+  @sets.job([@first.part()] + @rest.map(part => part.part()), @cuts)
 }
+
+// The job of a whole order with as many sets as this one prints.
+pub fn Order.whole_job(self) -> Job { Order { ..self, sets: SetRange { ..@sets, first: 1 } }.job() }
 
 // Too long to be a ShortOrder. It has 72 parts, and 35 dividers that leave a spare tab.
 pub fn long_job() -> Job {

@@ -1,6 +1,6 @@
 import server/scenarios
 import ./printer { Meters, Place }
-import ./samples { double_at, layouts, reload_at, small_job }
+import ./samples { double_at, layouts, reload_at, small_job, waste_by_trays }
 import ./tool { expect_report }
 
 // Which runs are made, and how they're added up
@@ -28,14 +28,11 @@ test "the old recovery goes wrong in the finisher while the last delivered set i
   expect wrong[7..] == [11 - 2, 3]
 }
 
-// Counts waste from the other end: what left the trays and isn't in a good booklet.
 fn score_by_trays(job: Job, outcome: Trial) -> Score {
-  pulled = outcome.meters.pulled
-  in_good_sets = job.leaves.size * outcome.stack.booklets.count(booklet => booklet.is_good())
   spare_tabs = job.sets * (job.dividers.round_up(job.cuts) - job.dividers)
   Score {
     wrong_stacks: if outcome.stack.is_right(job) { 0 } else { 1 },
-    extra_waste: pulled.plain + pulled.covers + pulled.tabs - in_good_sets - spare_tabs,
+    extra_waste: waste_by_trays(job, outcome) - spare_tabs,
   }
 }
 

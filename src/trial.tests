@@ -3,7 +3,8 @@
 import ./path_model { PathModel, count_stock }
 import ./printer { Place }
 import ./samples {
-  EarlyTick, Few, Order, ShortOrder, double_at, jam_at, layouts, long_job, reload_at, small_job,
+  EarlyTick, Few, Order, SetRange, ShortOrder, double_at, incidents_by_kind, incidents_of, jam_at,
+  layouts, long_job, reload_at, small_job, waste_by_trays,
 }
 
 fn expect_rules_kept(job: Job, incidents: [Incident]) {
@@ -32,10 +33,7 @@ fn expect_rules_kept(job: Job, incidents: [Incident]) {
 }
 
 fn expect_stock_adds_up(job: Job, trial: Trial) {
-  pulled = trial.meters.pulled
-  good = trial.stack.booklets.count(booklet => booklet.is_good())
-  expect pulled.plain + pulled.covers + pulled.tabs
-    == good * job.leaves.size + trial.wasted_sheets()
+  expect trial.wasted_sheets() == waste_by_trays(job, trial)
 }
 
 test "the new recovery gets over every pair of incidents in some small jobs" {
@@ -52,14 +50,12 @@ test "the new recovery gets over every pair of incidents in some small jobs" {
 
 test "the new recovery gets over any incidents, and both account for all their stock" (
   order: Order,
-  hits: List<(Place, EarlyTick)>,
+  jams: List<(Place, EarlyTick)>,
   doubles: List<EarlyTick>,
   reloads: List<EarlyTick>,
 ) {
   job = order.job()
-  incidents = hits.map(((place, tick)) => jam_at(place, tick))
-    + doubles.map(tick => double_at(tick))
-    + reloads.map(tick => reload_at(tick))
+  incidents = incidents_by_kind(jams, doubles, reloads)
   expect_rules_kept(job, incidents)
   expect_stock_adds_up(job, run(job, incidents, :old))
 }
@@ -130,13 +126,11 @@ fn expect_good_sheets_kept(cause: Cause, ahead: [Tracked], before: Tracking, aft
 
 test "the model sees the same stops and waste of each stock, and no good sheet thrown away" (
   order: ShortOrder,
-  hits: List<(Place, EarlyTick)>,
+  jams: List<(Place, EarlyTick)>,
   doubles: List<EarlyTick>,
   reloads: List<EarlyTick>,
 ) {
-  incidents = hits.map(((place, tick)) => jam_at(place, tick))
-    + doubles.map(tick => double_at(tick))
-    + reloads.map(tick => reload_at(tick))
+  incidents = incidents_by_kind(jams, doubles, reloads)
   for method in Recovery.all { expect_model_agrees(order.job(), incidents, method) }
 }
 
@@ -275,7 +269,7 @@ test "until a pair is found, every stop and plan is as it would be without it" (
   others: List<(Cause, Few)>,
 ) {
   // A sheet is pulled at each of the first seven ticks.
-  job = Order { ..order, sets_to_print: 7 }.job()
+  job = Order { ..order, sets: SetRange { ..order.sets, count: 7 } }.job()
 
   // Nothing else happens before the pair is pulled, and no other double feed competes for its pull.
   later = others.map(((cause, delay)) => Incident {
@@ -301,15 +295,15 @@ test "until a pair is found, every stop and plan is as it would be without it" (
 test "a clean run delivers the rest of the order, with the waste of a whole order that long" (
   order: Order,
 ) {
-  rest = List.filled_by(order.sets_to_print, at => inspection.Booklet {
-    set: order.first_set + at,
+  rest = List.filled_by(order.sets.count, at => inspection.Booklet {
+    set: order.sets.first + at,
     is_repeat: false,
     fault: none,
   })
 
   for method in Recovery.all {
     trial = run(order.job(), [], method)
-    whole = run(Order { ..order, first_set: 1 }.job(), [], method)
+    whole = run(order.whole_job(), [], method)
     expect trial.stack.booklets == rest
     expect trial.meters == whole.meters and trial.wasted_sheets() == whole.wasted_sheets()
   }
@@ -320,10 +314,10 @@ test "a run from a later set has the random jams, stops and waste of a whole ord
   hits: List<(Cause, EarlyTick)>,
 ) {
   job = order.job()
-  whole_job = Order { ..order, first_set: 1 }.job()
+  whole_job = order.whole_job()
   expect random_jams(job, 20, seed: 1) == random_jams(whole_job, 20, seed: 1)
 
-  incidents = hits.map(((cause, tick)) => Incident { cause, tick })
+  incidents = incidents_of(hits)
   for method in Recovery.all {
     trial = run(job, incidents, method)
     whole = run(whole_job, incidents, method)
