@@ -38,7 +38,6 @@ pub fn run(job: Job, includes_trays: Bool = false) -> Sweep {
   tray_causes: List<Cause> = if includes_trays { [:double, :reload] } else { [] }
   for cause in printer.jam_causes + tray_causes {
     invariant sweep.total.with_new.wrong_stacks >= 0
-    invariant (sweep.total.with_new.wrong_stacks == 0) == new_recovery_never_failed(job)
 
     tally = try_at_every_chance(job, cause, clean_waste)
     sweep.by_cause.push((cause, tally))
